@@ -1,0 +1,71 @@
+// The ties, hopes and grudges that scenes are cast from.
+import ./people { Person }
+
+pub type Kind = tie | hope | grudge
+
+pub table Feeling | kind: Kind {
+  resents         | :grudge
+  sweet_on        | :tie
+  friends         | :tie
+  leaving         | :hope
+  first_win       | :hope
+  old_hand        | :hope
+  in_debt         | :hope
+  venture         | :hope
+  newcomer        | :hope
+  mourning        | :hope
+}
+
+// One person's feeling. `about` is a noun phrase that scenes quote, such as "the party wall".
+pub data Fact {
+  who: Person,
+  feeling: Feeling,
+  toward: Person? = none,
+  about: Text = "",
+  cause: Size? = none,  // The number of the reader's decision that brought it about, from 0.
+}
+
+pub fn Fact.involves(self, person: Person) -> Bool { @who == person or @toward == person }
+
+fn between(who: Person, feeling: Feeling, toward: Person, about: Str = "") -> Fact {
+  Fact { who, feeling, toward, about }
+}
+
+fn wish(who: Person, feeling: Feeling, about: Str = "") -> Fact { Fact { who, feeling, about } }
+
+// How things stand when the day begins.
+pub const at_dawn: List<Fact> = [
+  between(:mukesh, :resents, :nilesh, "the four inches of party wall"),
+  between(:bhavna, :resents, :rupa, "the pressure cooker that came back without its whistle"),
+  between(:kanu, :resents, :yusuf, "the kite match of 1987"),
+  between(:hansa, :resents, :jashi, "the wedding card that never came"),
+  between(:dinesh, :resents, :paresh, "the dent in the rickshaw"),
+  between(:stella, :resents, :bhavna, "the loudspeaker at Navratri"),
+  between(:jigar, :sweet_on, :neha),
+  between(:viraj, :sweet_on, :kinjal),
+  between(:hetal, :sweet_on, :joel),
+  between(:kinjal, :friends, :hetal),
+  between(:tirth, :friends, :sana),
+  between(:stella, :friends, :yusuf),
+  between(:subir, :friends, :dinesh),
+  wish(:kinjal, :leaving, "a place at the film school in Pune"),
+  wish(:joel, :leaving, "a job with a ship's band out of Kochi"),
+  wish(:neha, :leaving, "a year as a judge's clerk in Delhi"),
+  wish(:tirth, :first_win),
+  wish(:sana, :first_win),
+  wish(:chintu, :first_win),
+  wish(:tuli, :first_win),
+  wish(:yusuf, :old_hand, "nineteen kites cut in one afternoon"),
+  wish(:kanu, :old_hand, "a whole day in the air on a single kite"),
+  wish(:jashi, :old_hand, "eleven wins running, in a borrowed shirt and cap"),
+  wish(:farida, :in_debt, "the paper merchant's bill"),
+  wish(:paresh, :in_debt, "the loan on the shop"),
+  wish(:rupa, :venture, "a lunchbox service"),
+  wish(:mitali, :venture, "a singing school"),
+  wish(:jigar, :venture, "a repair shop with a real shutter"),
+  wish(:subir, :newcomer),
+  wish(:mitali, :newcomer),
+  wish(:tuli, :newcomer),
+  wish(:hansa, :mourning, "Ramanbhai"),
+  wish(:stella, :mourning, "Josephbhai"),
+]

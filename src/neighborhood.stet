@@ -1,0 +1,75 @@
+// Who is on which roof, and how they feel about each other.
+import random
+import ./feelings { Fact }
+import ./people { Person }
+import ./roofs { Roof }
+
+pub data Neighborhood {
+  facts: List<Fact>,          // The oldest is first.
+  visits: Map<Person, Roof>,  // Anyone who isn't listed is at home.
+}
+
+pub fn Neighborhood.at_dawn() -> Neighborhood {
+  Neighborhood { facts: feelings.at_dawn, visits: Map() }
+}
+
+pub fn Neighborhood.roof_of(self, person: Person) -> Roof { @visits.get(person) else person.home }
+
+pub fn Neighborhood.people_on(self, roof: Roof) -> List<Person> {
+  Person.all.filter(person => @roof_of(person) == roof)
+}
+
+// How likely people are to leave home in any hour, for each reason.
+const urgent_errand_chance = 0.8
+const old_errand_chance = 0.25
+const idle_visit_chance = 0.2
+
+// Moves everyone to where they'll spend the next hour, except for `flier`, who has the kite.
+// People seek out those they have feelings about, and the crowd drifts to the roofs `downwind`,
+// where cut kites fall. The last person at home stays there, so no roof is ever empty.
+pub fn Neighborhood.mingle(edit self, flier: Person?, downwind: [Roof], edit rng: random.Rng) {
+  var plans = Map<Person, Roof>()
+  if flier is some(person) { plans[person] = @roof_of(person) }
+
+  // What the reader has stirred up comes first.
+  var errands = copy @facts
+  rng.shuffle(edit errands)
+  errands.sort_by(fact => fact.cause is none)
+  for fact in errands {
+    if fact.cause is not none {
+      if rng.chance(urgent_errand_chance) { plan_errand(edit plans, fact, downwind, edit rng) }
+    } else if fact.toward is some(other) and rng.chance(old_errand_chance) {
+      plan_meeting(edit plans, [fact.who, other], other.home)
+    }
+  }
+
+  for person in Person.all {
+    if rng.chance(idle_visit_chance) {
+      plan_meeting(edit plans, [person], Roof.all[rng.below(Roof.all.size)])
+    }
+  }
+
+  @visits = plans
+}
+
+// Sends the people in a fact to a roof downwind, which is one of their own if it can be.
+fn plan_errand(edit plans: Map<Person, Roof>, fact: Fact, downwind: [Roof], edit rng: random.Rng) {
+  party = Person.all.filter(person => fact.involves(person))
+  homes = downwind.filter(roof => party.any(person => person.home == roof))
+  if (rng.choice(homes) else rng.choice(downwind)) is some(roof) {
+    plan_meeting(edit plans, party, roof)
+  }
+}
+
+// Sends the whole party to the roof, unless one of them is needed somewhere else.
+fn plan_meeting(edit plans: Map<Person, Roof>, party: [Person], roof: Roof) {
+  if party.any(person => plans.get(person) is some(planned) and planned != roof) { return }
+
+  var proposed = copy plans
+  for person in party { proposed[person] = roof }
+  if party.all(person => has_someone_in(proposed, person.home)) { plans = proposed }
+}
+
+fn has_someone_in(plans: Map<Person, Roof>, home: Roof) -> Bool {
+  Person.all.any(person => person.home == home and (plans.get(person) else home) == home)
+}
