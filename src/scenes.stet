@@ -1,0 +1,45 @@
+// What a scene is made of: roles to fill, a passage to read, and a decision.
+import ./feelings { Feeling }
+import ./people { Age }
+
+// A scene's roles, in order. The lead is whoever catches the kite, and the reader plays them.
+pub type Role = lead | other | third
+
+// Something that has to be true of the person in a role.
+pub type Condition =
+  | aged(List<Age>)
+  | has(Feeling)  // Toward anybody, on this roof or not, or toward nobody.
+  | has_for(Feeling, Role)
+  | lacks(Feeling)
+  | family_of(Role)
+  | neighbor_of(Role)    // Of a different household.
+  | at_peace_with(Role)  // Neither has a grudge against the other.
+  | at_home
+  | visiting
+
+// What a choice does to the neighborhood. A new feeling is about the scene's matter, which is what
+// the first feeling in its conditions is about, unless it names a matter of its own.
+pub type Change =
+  | ends(Role, Feeling)  // The feeling that met this role's condition.
+  | gains(Role, Feeling)
+  | gains_for(Role, Feeling, Role)
+  | gains_about(Role, Feeling, Role, Text)
+
+pub data Choice {
+  label: Text,
+  outcome: Text,
+  memory: Text,  // Completes "As Kinjal, you ..." in the epilogue.
+  changes: List<Change>,
+}
+
+pub data Scene {
+  title: Text,
+  roles: List<List<Condition>>,  // Each role's conditions, beginning with the lead's.
+  passage: Text,
+  choices: List<Choice>,
+  is_last_resort: Bool = false,
+} where 1 <= roles.size <= 3, choices.size >= 2
+
+pub const young: List<Age> = [:child, :young_adult]
+pub const grown: List<Age> = [:young_adult, :parent, :elder]
+pub const older: List<Age> = [:parent, :elder]
