@@ -7,6 +7,7 @@ import ./scenes { Condition, Role, Scene }
 
 // A scene with a person for each role, in the roles' order.
 pub data Casting { scene: Scene, roof: Roof, cast: List<Person> }
+  where cast.size == scene.roles.size
 
 pub fn Casting.lead(self) -> Person { @cast[0] }
 
@@ -68,9 +69,9 @@ fn lineups(present: [Person], size: Size) -> List<List<Person>> {
 }
 
 fn fits(scene: Scene, roof: Roof, cast: [Person], neighborhood: Neighborhood) -> Bool {
+  require cast.size == scene.roles.size
   claim result == may_play(Casting { scene, roof, cast }, neighborhood)
 
-  if cast.size != scene.roles.size { return false }
   for at, person in cast {
     if cast[..at].has(person) or neighborhood.roof_of(person) != roof { return false }
     if not scene.roles[at].all(

@@ -1,0 +1,83 @@
+// Picks the next scene from all those that could play.
+import random
+import ./casting { Casting, castings, may_play }
+import ./feelings { Fact }
+import ./neighborhood { Neighborhood }
+import ./roofs { Roof }
+import ./scenes { Scene }
+
+// How much the story wants a casting, from least to most.
+type Appeal =
+  | repeat
+  | last_resort
+  | fresh
+  | familiar      // It draws on the troubles of someone whom the reader has met.
+  | continuation  // It draws on something that a decision of the reader's brought about.
+
+fn is_repeat(casting: Casting, played: [Casting]) -> Bool {
+  played.any(earlier => earlier.scene.title == casting.scene.title)
+}
+
+fn continues_a_choice(casting: Casting, facts: [Fact]) -> Bool {
+  casting.grounds(facts).any(fact => fact.cause is not none)
+}
+
+fn is_familiar(casting: Casting, facts: [Fact], played: [Casting]) -> Bool {
+  met = played.flat_map(earlier => earlier.cast)
+  casting.grounds(facts).any(fact => met.any(person => fact.involves(person)))
+}
+
+fn appeal(casting: Casting, facts: [Fact], played: [Casting]) -> Appeal {
+  if is_repeat(casting, played) { return :repeat }
+  if continues_a_choice(casting, facts) { return :continuation }
+  if casting.scene.is_last_resort { return :last_resort }
+  if is_familiar(casting, facts, played) { :familiar } else { :fresh }
+}
+
+// Between castings with the same appeal, someone who hasn't had the kite yet goes first.
+fn score(casting: Casting, facts: [Fact], played: [Casting]) -> Int {
+  is_new_lead = played.all(earlier => earlier.lead() != casting.lead())
+  2 * Int(appeal(casting, facts, played)) + if is_new_lead { 1 } else { 0 }
+}
+
+// Returns the options that the story wants most.
+fn favorites(options: [Casting], facts: [Fact], played: [Casting]) -> List<Casting> {
+  claim result.is_empty() == options.is_empty()
+  claim every chosen in result { options.has(chosen) }
+
+  // A chance to continue one of the reader's choices in a new scene is never passed up.
+  claim every chosen in result {
+    every other in options {
+      if continues_a_choice(other, facts) and not is_repeat(other, played) {
+        continues_a_choice(chosen, facts) and not is_repeat(chosen, played)
+      }
+    }
+  }
+
+  best = options.max_by(casting => score(casting, facts, played)) else return []
+  best_score = score(best, facts, played)
+  options.filter(casting => score(casting, facts, played) == best_score)
+}
+
+// Draws a scene first and then its cast, so that a scene which many people could play is no
+// likelier than one which needs a certain pair.
+fn draw(options: [Casting], edit rng: random.Rng) -> Casting? {
+  claim if result is some(chosen) { options.has(chosen) }
+
+  title = try rng.choice(Set.of(options.map(casting => casting.scene.title)).keys())
+  rng.choice(options.filter(casting => casting.scene.title == title))
+}
+
+// Returns the scene to play next on one of these roofs, or none if no scene can be cast there.
+pub fn next_scene(
+  library: [Scene],
+  roofs: [Roof],
+  neighborhood: Neighborhood,
+  played: [Casting],
+  edit rng: random.Rng,
+) -> Casting? {
+  claim if result is some(chosen) { roofs.has(chosen.roof) and may_play(chosen, neighborhood) }
+
+  options = roofs.flat_map(roof => library.flat_map(scene => castings(scene, roof, neighborhood)))
+  draw(favorites(options, neighborhood.facts, played), edit rng)
+}
