@@ -1,0 +1,126 @@
+// One day of the festival: where the kite has been, and what the reader decided there.
+import random
+import ./casting { Casting, may_play }
+import ./director
+import ./feelings { Fact }
+import ./hours { Hour }
+import ./neighborhood { Neighborhood }
+import ./people { Person }
+import ./prose
+import ./roofs { Roof, Wind }
+import ./scenes { Change, Choice, Role, Scene }
+
+// One flight of the kite, and the scene that plays where it lands.
+pub data Turn {
+  hour: Hour,
+  from: Roof,
+  wind: Wind,
+  casting: Casting,
+  grounds: List<Fact>,  // The facts that it was cast from, which its decision may since have ended.
+}
+
+fn Turn.matter(self) -> Text { @grounds.first()?.about else "" }
+
+fn Turn.player(self, role: Role) -> Person { @casting.cast[Int(role)] }
+
+// Fills one of the scene's templates.
+pub fn Turn.tell(self, template: Str) -> Text { prose.fill(template, @casting.cast, @matter()) }
+
+pub data Decision { turn: Turn, picked: Size } where picked < turn.casting.scene.choices.size
+
+pub fn Decision.choice(self) -> read Choice { @turn.casting.scene.choices[@picked] }
+
+pub type Story {
+  library: List<Scene>,
+  rng: random.Rng,
+  pub readonly neighborhood: Neighborhood,
+  pub readonly decisions: List<Decision>,
+  pub readonly current: Turn?,  // The scene that waits for a decision, or none at dusk.
+}
+  // A scene plays only when every role is filled by a different person who meets its conditions
+  // and is on that roof.
+  claim if @current is some(turn) { may_play(turn.casting, @neighborhood) }
+  // The kite always travels downwind, from the roof where the last decision was made.
+  claim if @current is some(turn) { turn.wind.carries(turn.from, turn.casting.roof) }
+  claim if @current is some(turn) and @decisions.last() is some(last) {
+    turn.from == last.turn.casting.roof
+  }
+
+pub fn Story.new(library: [Scene], seed: Int) -> Story {
+  claim result.decisions.is_empty() and result.current is not none
+
+  var rng = random.new(seed), neighborhood = Neighborhood.at_dawn()
+  launch = Roof.all[rng.below(Roof.all.size)]
+  breeze = Wind.all[rng.below(Wind.all.size)]
+  first = fly(library, :nine, launch, breeze, [], edit neighborhood, edit rng)
+  Story { library, rng, neighborhood, decisions: [], current: first }
+}
+
+// Takes one of the current scene's choices, counting from 0, and cuts the string.
+pub fn Story.decide(edit self, picked: Size) {
+  require @current is some(turn) and picked < turn.casting.scene.choices.size
+
+  // Exactly this decision is recorded, and no earlier one is changed.
+  claim old @current is some(turn) and @decisions == old @decisions + [Decision { turn, picked }]
+  claim (@current is none) == (@decisions.size >= Hour.all.size)
+
+  turn = @current.take() else panic("decide requires a current scene")
+  for change in turn.casting.scene.choices[picked].changes {
+    apply(change, turn, @decisions.size, edit @neighborhood.facts)
+  }
+
+  @decisions.push(Decision { turn, picked })
+  hour = Hour.all.get(@decisions.size) else return
+  played = @decisions.map(decision => decision.turn.casting)
+  @current =
+    fly(@library, hour, turn.casting.roof, turn.wind, played, edit @neighborhood, edit @rng)
+}
+
+// Lets an hour pass, in which the wind shifts and people move, and finds where the kite lands.
+fn fly(
+  library: [Scene],
+  hour: Hour,
+  from: Roof,
+  last_wind: Wind,
+  played: [Casting],
+  edit neighborhood: Neighborhood,
+  edit rng: random.Rng,
+) -> Turn {
+  claim result.from == from and result.wind.carries(from, result.casting.roof)
+  claim may_play(result.casting, neighborhood)
+
+  wind = last_wind.next(from, edit rng)
+  downwind = wind.roofs_downwind(from)
+  neighborhood.mingle(played.last()?.lead(), downwind, edit rng)
+  casting = director.next_scene(library, downwind, neighborhood, played, edit rng)
+    else panic("no roof is empty, and the library has a scene that anyone can play alone")
+  Turn { hour, from, wind, casting, grounds: casting.grounds(neighborhood.facts) }
+}
+
+fn apply(change: Change, turn: Turn, cause: Size, edit facts: List<Fact>) {
+  match change {
+    :ends(role, feeling) => facts.retain(fact => {
+      not (fact.who == turn.player(role) and fact.feeling == feeling and turn.grounds.has(fact))
+    })
+    :gains(role, feeling) => {
+      stir_up(edit facts, Fact { who: turn.player(role), feeling, about: turn.matter(), cause })
+    }
+    :gains_for(role, feeling, target) => {
+      (who, toward) = (turn.player(role), turn.player(target))
+      stir_up(edit facts, Fact { who, feeling, toward, about: turn.matter(), cause })
+    }
+    :gains_about(role, feeling, target, matter) => {
+      (who, toward) = (turn.player(role), turn.player(target))
+      stir_up(edit facts, Fact { who, feeling, toward, about: turn.tell(matter), cause })
+    }
+  }
+}
+
+// A feeling that comes up again replaces the older one.
+fn stir_up(edit facts: List<Fact>, take fresh: Fact) {
+  facts.retain(fact => {
+    not (fact.who == fresh.who and fact.feeling == fresh.feeling and fact.toward == fresh.toward)
+  })
+
+  facts.push(fresh)
+}
