@@ -5,6 +5,7 @@ pub type Kind = tie | hope | grudge
 
 pub table Feeling | kind: Kind {
   resents         | :grudge
+  grateful        | :tie
   sweet_on        | :tie
   friends         | :tie
   leaving         | :hope

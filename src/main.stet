@@ -1,6 +1,55 @@
 // Follow the Cut Kite: a story of Ahmedabad's kite festival, told a line at a time.
-import ./roofs
+import cli
+import io
+import ./commands
+import ./library
+import ./narration
+import ./story { Story, Turn }
 
-fn main() {
-  for line in roofs.map_lines(:mansuri) { Console.print(line) }
+// Follow one kite from roof to roof, and make a decision for each person who catches it.
+data Options {
+  seed: Int?,  // replay the day with this number
+}
+
+Options is cli.Cli
+
+const fresh_seed_count = 1_000_000  // Few enough digits to write down.
+
+fn print(lines: [Text]) {
+  for line in lines { Console.print(line) }
+}
+
+// Reads until the reader picks a choice. Returns none if they quit, or the input ends.
+fn ask(turn: Turn, edit input: io.Reader) -> Size? {
+  loop {
+    Console.print(narration.prompt(turn))
+    line = try input.read_line()
+    match commands.parse(line, turn.casting.scene.choices.size) {
+      :choose(picked) => return picked
+      :quit => return none
+      :unknown => {}
+    }
+  }
+}
+
+fn play(seed: Int) {
+  var day = Story(library.all, seed), input = io.stdin()
+  while day.current is some(turn) {
+    if day.decisions.is_empty() { print(narration.prologue(turn)) }
+    print(narration.scene(turn, day.decisions))
+    picked = ask(turn, edit input) else break
+    day.decide(picked)
+    print(narration.aftermath(day.decisions[day.decisions.size - 1], day.current))
+  }
+
+  Console.print("To live this day again and choose differently, run with --seed {seed}.")
+}
+
+fn main() -> u8 {
+  options = cli.read<Options>("cut-kite") catch e { return cli.report(e) }
+  play(options.seed else Random.below(fresh_seed_count)) catch e {
+    return io.report(1, "cut-kite: {e}")
+  }
+
+  0
 }

@@ -3,7 +3,7 @@ import unicode/wrapping
 import ./people { Person }
 import ./scenes { Role }
 
-const line_width = 78
+pub const line_width = 78
 
 // Replaces <lead>, <other> and <third> with the cast's names, <other.he>, <other.him> and
 // <other.his> with pronouns (<other.He> and <other.His> begin a sentence), and <matter> with

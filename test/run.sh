@@ -1,6 +1,6 @@
 #!/bin/sh
-# Runs the built program, $PROGRAM, in an empty folder.
+# Plays the built program, $PROGRAM, in an empty folder.
 set -eu
 
-"$PROGRAM" > out
-grep -qF '[Mansuri]' out
+printf '1\n2\n1\n2\n1\n2\n1\n2\n1\n' | "$PROGRAM" --seed 14 > day
+[ "$(grep -c '^You are ' day)" = 9 ]

@@ -1,0 +1,27 @@
+// What the reader can type.
+
+pub type Command = choose(Size) | quit | unknown
+
+// Choices are typed from 1, and counted from 0.
+pub fn parse(line: [u8], choice_count: Size) -> Command {
+  claim if result is :choose(picked) { picked < choice_count }
+
+  word = line.trim().lower_ascii()
+  if word.parse_digits(10) is some(number) and 1 <= number <= choice_count {
+    return :choose(number - 1)
+  }
+
+  match word {
+    "quit" | "q" => :quit
+    else => :unknown
+  }
+}
+
+expect parse("1", 2) == :choose(0)
+expect parse(" 2 ", 2) == :choose(1)
+expect parse("QUIT", 2) == :quit
+
+test "anything else decides nothing" {
+  expect parse(each("", "0", "3", "-1", "1 2", "1x", "99999999999999999999999"), 2) == :unknown
+  expect parse([0xff], 2) == :unknown
+}

@@ -1,0 +1,5 @@
+// Every scene that can play. Each module in library/ follows one kind of trouble.
+import ./library/everyday
+import ./scenes { Scene }
+
+pub const all: List<Scene> = everyday.all

@@ -1,0 +1,85 @@
+// Tells the story as lines of text.
+import ./hours
+import ./prose { capitalized, listed, paragraph, paragraphs }
+import ./roofs { Wind }
+import ./story { Decision, Turn }
+
+pub fn heading(title: Str) -> List<Text> { ["--- {title} ".pad_end(prose.line_width, '-'), ""] }
+
+pub fn prologue(first: Turn) -> List<Text> {
+  heading("FOLLOW THE CUT KITE") + paragraphs("""
+    Ahmedabad, the fourteenth of January. It's Uttarayan, when the sun turns north and the whole
+    city goes upstairs. In the old lane called Bulbul ni Pol, eight houses lean together around a
+    square, so close that you can cross from roof to roof, and everybody does.
+
+    This is about a yellow kite with a green moon on it. Whoever catches it, you will be.
+
+    It goes up from the {first.from.family} roof, on a wind blowing {first.wind.toward}, and lasts
+    four minutes. {drift(first)}
+    """)
+}
+
+fn drift(turn: Turn) -> Text {
+  "The kite drifts downwind, from the {turn.from.family} roof to the {turn.casting.roof.family} roof."
+}
+
+// The scene as far as its choices. `earlier` is every decision so far.
+pub fn scene(turn: Turn, earlier: [Decision]) -> List<Text> {
+  var lines = heading("{capitalized(turn.hour.clock)}: {turn.casting.scene.title}")
+  lines += paragraphs("{hours.sky(turn.hour)} Here comes the kite. {hours.catching(turn.hour)}")
+  lines += paragraphs(introductions(turn))
+  if turn.grounds.filter_map(fact => fact.cause).max() is some(cause) {
+    lines += paragraphs("({recollection(earlier[cause])})")
+  }
+
+  lines += paragraphs(turn.tell(turn.casting.scene.passage))
+  for at, choice in turn.casting.scene.choices {
+    lines += paragraph(turn.tell(choice.label), "  {at + 1}. ")
+  }
+
+  lines + [""]
+}
+
+fn introductions(turn: Turn) -> Text {
+  lead = turn.casting.lead()
+  var text = "You are {lead.introduction(lead)}."
+  if lead.home != turn.casting.roof {
+    text += " You're visiting the {turn.casting.roof.family} roof."
+  }
+
+  for at, person in turn.casting.cast[1..] {
+    text += " {if at == 0 { "With you is" } else { "So is" }} {person.introduction(lead)}."
+  }
+
+  text
+}
+
+// One sentence that credits the reader with a decision.
+pub fn recollection(decision: Decision) -> Text {
+  turn = decision.turn
+  "At {turn.hour.clock}, as {turn.casting.lead().called}, you {turn.tell(decision.choice().memory)}."
+}
+
+pub fn prompt(turn: Turn) -> Text {
+  numbers = turn.casting.scene.choices.size
+  "Type {listed(List.filled_by(numbers, at => "{at + 1}"), "or")}, or quit."
+}
+
+// What comes of a decision, and how the kite leaves for the next scene, if there is one.
+pub fn aftermath(decision: Decision, next: Turn?) -> List<Text> {
+  turn = decision.turn
+  cutting = hours.cutting(turn.hour)
+  flight = match next {
+    some(coming) => "{weather(turn.wind, coming.wind)} {cutting} {drift(coming)}"
+    none => "{weather(turn.wind, turn.wind)} {cutting}"
+  }
+
+  [""]
+    + paragraphs(turn.tell(decision.choice().outcome))
+    + paragraphs("You tie the yellow kite to a new string and send it up. {flight}")
+}
+
+fn weather(before: Wind, now: Wind) -> Text {
+  if now == before { return "The wind is still blowing {now.toward}." }
+  "The wind swings round and blows {now.toward}."
+}
