@@ -17,6 +17,22 @@ pub table Feeling | kind: Kind {
   mourning        | :hope
 }
 
+// A template for how things stand, in which <lead> has the feeling toward <other>. It has to be
+// true however the feeling came about, so it never says what the reader did.
+pub table summary(feeling: Feeling) -> Str {
+  :resents   => "<lead> has not forgiven <other> over <matter>."
+  :grateful  => "<lead> owes <other> a good turn for <matter>, and knows it."
+  :sweet_on  => "<lead> always knows, without looking, which roof <other> is on."
+  :friends   => "<lead> and <other> can sit together for an hour and not need to talk."
+  :leaving   => "<lead> has been offered <matter>, and has told nobody."
+  :first_win => "<lead> has never cut a kite, and thinks of little else."
+  :old_hand  => "<lead> was once famous for <matter>."
+  :in_debt   => "<lead> lies awake over <matter>."
+  :venture   => "<lead> dreams of <matter>."
+  :newcomer  => "<lead> came from Bengal in July, and is still called new."
+  :mourning  => "<lead> still pours a second cup of tea for <matter>."
+}
+
 // One person's feeling. `about` is a noun phrase that scenes quote, such as "the party wall".
 pub data Fact {
   who: Person,

@@ -2,6 +2,7 @@
 import cli
 import io
 import ./commands
+import ./epilogue
 import ./library
 import ./narration
 import ./story { Story, Turn }
@@ -42,6 +43,7 @@ fn play(seed: Int) {
     print(narration.aftermath(day.decisions[day.decisions.size - 1], day.current))
   }
 
+  print(epilogue.lines(day))
   Console.print("To live this day again and choose differently, run with --seed {seed}.")
 }
 

@@ -1,5 +1,6 @@
 // These tests run the real main on a simulated machine.
 import server/scenarios { becomes_true, run_command, start_command }
+import ./roofs { Roof }
 
 fn with_program(scene: fn()) { scenarios.run(main, autostart: false, scene) }
 
@@ -42,4 +43,37 @@ test "the story waits for a choice, and asks again after anything else" with sce
 
 test "a seed has to be a number" with scenarios {
   with_program(() => { expect run_command("--seed kite").exit_code == 2 })
+}
+
+// The epilogue's starred sentences, each joined up again.
+fn credits_in(epilogue: Str) -> List<Text> {
+  sentences = epilogue.words().list().join(" ").split_text("* ").list()
+  sentences[1..].map(sentence => "{sentence.cut_text(".").0}.")
+}
+
+// Follows the same day apart from the output, and words each credit from the choice that was typed.
+test "the printed epilogue credits what was typed, and visits who was met" (
+  seed: u16,
+  picks: List<Bool>,
+) with scenarios {
+  var day = Story(library.all, Int(seed)), input = "", expected = List<Text>()
+  var families = Set<Text>()
+  while day.current is some(turn) {
+    for person in turn.casting.cast { families.add(person.home.family) }
+    is_second = picks.get(expected.size) else break
+    picked = if is_second { 1 } else { 0 }
+    memory = turn.tell(turn.casting.scene.choices[picked].memory)
+    expected.push("At {turn.hour.clock}, as {turn.casting.cast[0].called}, you {memory}.")
+    input += "0\nkite\n{picked + 1}\n"
+    day.decide(picked)
+  }
+
+  with_program(() => {
+    output = run_command("--seed {seed}", input: input).stdout
+    dusk = output.cut_text("--- Dusk ").1 else panic("every day ends at dusk")
+    expect credits_in(dusk).sorted() == expected.sorted()
+    for roof in Roof.all {
+      expect dusk.count("\nThe {roof.family}") == if families.has(roof.family) { 1 } else { 0 }
+    }
+  })
 }

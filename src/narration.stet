@@ -1,5 +1,7 @@
 // Tells the story as lines of text.
+import ./feelings { Fact }
 import ./hours
+import ./people { Person }
 import ./prose { capitalized, listed, paragraph, paragraphs }
 import ./roofs { Wind }
 import ./story { Decision, Turn }
@@ -58,6 +60,12 @@ fn introductions(turn: Turn) -> Text {
 pub fn recollection(decision: Decision) -> Text {
   turn = decision.turn
   "At {turn.hour.clock}, as {turn.casting.lead().called}, you {turn.tell(decision.choice().memory)}."
+}
+
+pub fn state_of(fact: Fact) -> Text {
+  var cast: List<Person> = [fact.who]
+  if fact.toward is some(other) { cast.push(other) }
+  prose.fill(feelings.summary(fact.feeling), cast, fact.about)
 }
 
 pub fn prompt(turn: Turn) -> Text {

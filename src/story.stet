@@ -76,6 +76,13 @@ pub fn Story.decide(edit self, picked: Size) {
     fly(@library, hour, turn.casting.roof, turn.wind, played, edit @neighborhood, edit @rng)
 }
 
+// Every scene that the reader has been shown, including one that they haven't answered.
+pub fn Story.turns(self) -> List<Turn> {
+  var turns = @decisions.map(decision => decision.turn)
+  if @current is some(turn) { turns.push(turn) }
+  turns
+}
+
 // Lets an hour pass, in which the wind shifts and people move, and finds where the kite lands.
 fn fly(
   library: [Scene],

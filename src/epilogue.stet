@@ -1,0 +1,108 @@
+// Dusk: the lanterns rise, and the story gathers up the households that the reader met.
+import ./feelings { Fact }
+import ./narration
+import ./prose { listed, paragraph, paragraphs }
+import ./roofs { Roof }
+import ./story { Decision, Story }
+
+// One household's part of the epilogue. Only `credits` tells the reader what they did.
+data Household { roof: Roof, credits: List<Decision>, standing: List<Fact> }
+
+spec fn has_met(day: Story, roof: Roof) -> Bool {
+  (any decision in day.decisions {
+    any person in decision.turn.casting.cast { person.home == roof }
+  }) or (day.current is some(turn) and any person in turn.casting.cast { person.home == roof })
+}
+
+fn gather(day: Story) -> List<Household> {
+  // Every decision is mentioned, and nothing else is credited.
+  claim every decision in day.decisions {
+    any house in result { house.credits.has(decision) }
+  }
+
+  claim every house in result {
+    every credit in house.credits { day.decisions.has(credit) }
+  }
+
+  // A decision is told under the house of the person who made it, and no house comes up twice.
+  claim every house in result {
+    house.credits
+      == day.decisions.filter(decision => decision.turn.casting.lead().home == house.roof)
+  }
+
+  claim every at, house in result {
+    every earlier in 0..at { result[earlier].roof != house.roof }
+  }
+
+  claim every roof: Roof {
+    (any house in result { house.roof == roof }) == has_met(day, roof)
+  }
+
+  homes = homes_met(day)
+  prove every decision in day.decisions { has_met(day, decision.turn.casting.lead().home) }
+  prove every decision in day.decisions { homes.has(decision.turn.casting.lead().home) }
+  homes.map(roof => Household {
+    roof,
+    credits: day.decisions.filter(decision => decision.turn.casting.lead().home == roof),
+    standing: standing(roof, day.neighborhood.facts),
+  })
+}
+
+// The houses of everyone who was in a scene, in the order that the reader met them.
+fn homes_met(day: Story) -> List<Roof> {
+  claim every roof: Roof { result.has(roof) == has_met(day, roof) }
+  claim every at, roof in result {
+    every earlier in 0..at { result[earlier] != roof }
+  }
+
+  Set.of(day.turns().flat_map(turn => turn.casting.cast).map(person => person.home)).keys()
+}
+
+// What the day has changed in a house. If that's nothing, one thing that's just as it was.
+fn standing(roof: Roof, facts: [Fact]) -> List<Fact> {
+  own = facts.filter(fact => fact.who.home == roof)
+  changed = own.filter(fact => fact.cause is not none)
+  if changed.is_empty() { copy own.first_items(1) } else { changed }
+}
+
+pub fn lines(day: Story) -> List<Text> {
+  var told = List<Text>()
+  if day.current is not none { told += [""] + paragraphs("The day goes on without you.") }
+  told += narration.heading("Dusk") + paragraphs("""
+    The wind softens, and the fighting stops. Now the tukkals come out: paper lanterns, each with a
+    candle stub, tied one after another to the steadiest string in the house. They climb in long
+    slanting ladders until the sky over the old city is full of small, slow fires.
+    """)
+
+  for house in gather(day) {
+    told += paragraph(lanterns(house.roof))
+    for credit in house.credits { told += paragraph(narration.recollection(credit), "  * ") }
+    for fact in house.standing { told += paragraph(narration.state_of(fact), "    ") }
+    told.push("")
+  }
+
+  told + paragraphs(farewell(day))
+}
+
+table lanterns(roof: Roof) -> Str {
+  :desai   => "The Desais send up seven lanterns, evenly spaced. Hansaben knows what each one cost."
+  :shah    => "The Shahs have eaten before sunset, as always, so their lanterns are the first up."
+  :mansuri => "The Mansuris, who made half of this sky, light their lanterns after evening prayers."
+  :patel   => "The Patels' lanterns go up to film music, and one catches fire, to loud cheers."
+  :macwan  => "The Macwans send up their Christmas star, with a candle in it, for one more outing."
+  :soni    => "The Sonis' lanterns hang as fine and even as a necklace."
+  :das     => "The Das family have never done this before. Their one lantern wobbles, and then it climbs."
+  :rathod  => "The Rathods light their lanterns by the glow of a spare rickshaw headlamp."
+}
+
+fn farewell(day: Story) -> Text {
+  turns = day.turns()
+  var holders = List<Text>()
+  for turn in turns { holders.push_unique(turn.casting.lead().called) }
+  last = turns.last() else panic("a story begins with a scene")
+  """
+    And beyond the lanterns, going {last.wind.toward} with the wind, there's a speck that was yellow
+    by daylight. Today it belonged to {listed(holders)}. Somewhere, someone is looking up, and
+    starting to run.
+    """
+}
