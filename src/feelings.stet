@@ -15,22 +15,36 @@ pub table Feeling | kind: Kind {
   venture         | :hope
   newcomer        | :hope
   mourning        | :hope
+  disarmed        | :tie
+  shamed          | :grudge
+  feuding         | :grudge
+  civil           | :tie
+  reconciled      | :tie
+  unburdened      | :hope
+  unrepentant     | :grudge
 }
 
 // A template for how things stand, in which <lead> has the feeling toward <other>. It has to be
 // true however the feeling came about, so it never says what the reader did.
 pub table summary(feeling: Feeling) -> Str {
-  :resents   => "<lead> has not forgiven <other> over <matter>."
-  :grateful  => "<lead> owes <other> a good turn for <matter>, and knows it."
-  :sweet_on  => "<lead> always knows, without looking, which roof <other> is on."
-  :friends   => "<lead> and <other> can sit together for an hour and not need to talk."
-  :leaving   => "<lead> has been offered <matter>, and has told nobody."
-  :first_win => "<lead> has never cut a kite, and thinks of little else."
-  :old_hand  => "<lead> was once famous for <matter>."
-  :in_debt   => "<lead> lies awake over <matter>."
-  :venture   => "<lead> dreams of <matter>."
-  :newcomer  => "<lead> came from Bengal in July, and is still called new."
-  :mourning  => "<lead> still pours a second cup of tea for <matter>."
+  :resents     => "<lead> has not forgiven <other> over <matter>."
+  :grateful    => "<lead> owes <other> a good turn for <matter>, and knows it."
+  :sweet_on    => "<lead> always knows, without looking, which roof <other> is on."
+  :friends     => "<lead> and <other> can sit together for an hour and not need to talk."
+  :leaving     => "<lead> has been offered <matter>, and has told nobody."
+  :first_win   => "<lead> has never cut a kite, and thinks of little else."
+  :old_hand    => "<lead> was once famous for <matter>."
+  :in_debt     => "<lead> lies awake over <matter>."
+  :venture     => "<lead> dreams of <matter>."
+  :newcomer    => "<lead> came from Bengal in July, and is still called new."
+  :mourning    => "<lead> still pours a second cup of tea for <matter>."
+  :disarmed    => "<lead> had meant to stay at war with <other>, and is finding it uphill work."
+  :shamed      => "<lead> can still hear the roof laughing, and blames <other>."
+  :feuding     => "<lead> and <other> are at open war, and the lane is picking sides."
+  :civil       => "<lead> and <other> now nod to each other. Nobody mentions <matter>."
+  :reconciled  => "<lead> and <other> are sharing a reel, and telling the tale of <matter> as a joke."
+  :unburdened  => "<lead> keeps feeling for an old grudge, as for a pulled tooth, and finding it gone."
+  :unrepentant => "<lead> intends to be cross about <matter> for life, and looks well on it."
 }
 
 // One person's feeling. `about` is a noun phrase that scenes quote, such as "the party wall".

@@ -1,0 +1,52 @@
+import random
+import ./epilogue
+import ./narration
+import ./story { Story }
+
+test "scenes have different titles, and choices are remembered differently" {
+  memories = all.flat_map(scene => scene.choices.map(choice => choice.memory))
+  expect Set.of(all.map(scene => scene.title)).size == all.size
+  expect Set.of(memories).size == memories.size
+  expect memories.all(memory => not memory.contains("."))
+}
+
+test "there's a scene that anyone can play alone" {
+  expect all.any(scene => scene.roles.size == 1 and scene.roles[0].is_empty())
+}
+
+test "a choice only ends a feeling that its role was cast for" {
+  for scene in all {
+    for change in scene.choices.flat_map(choice => choice.changes) {
+      :ends(role, feeling) = change else continue
+      expect scene.roles[Int(role)].any(condition => {
+        condition is :has(asked) | :has_for(asked, _) and asked == feeling
+      })
+    }
+  }
+}
+
+// Plays a whole day with random choices. Telling it fills each template, which panics on a bad
+// slot.
+fn told_day(seed: Int) -> Story {
+  var day = Story(all, seed), reader = random.stream(seed, 1)
+  while day.current is some(turn) {
+    _ = narration.scene(turn, day.decisions)
+    day.decide(reader.below(turn.casting.scene.choices.size))
+    _ = narration.aftermath(day.decisions[day.decisions.size - 1], day.current)
+    for fact in day.neighborhood.facts { _ = narration.state_of(fact) }
+  }
+
+  _ = epilogue.lines(day)
+  day
+}
+
+test "every choice of every scene comes up on some day, and can be told" {
+  set_time_limit(120s)
+  var untold = Set.of(all.flat_map(scene => scene.choices.map(choice => choice.memory)))
+  for seed in 0..3000 {
+    for decision in told_day(seed).decisions { _ = untold.swap_remove(decision.choice().memory) }
+    if untold.is_empty() { break }
+  }
+
+  expect untold.keys() == []
+}
