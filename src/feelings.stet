@@ -22,6 +22,15 @@ pub table Feeling | kind: Kind {
   reconciled      | :tie
   unburdened      | :hope
   unrepentant     | :grudge
+  asked           | :tie
+  written_to      | :tie
+  courting        | :tie
+  pining          | :hope
+  mending         | :hope
+  approved        | :hope
+  forbidden       | :grudge
+  defiant         | :tie
+  patient         | :tie
 }
 
 // A template for how things stand, in which <lead> has the feeling toward <other>. It has to be
@@ -45,6 +54,15 @@ pub table summary(feeling: Feeling) -> Str {
   :reconciled  => "<lead> and <other> are sharing a reel, and telling the tale of <matter> as a joke."
   :unburdened  => "<lead> keeps feeling for an old grudge, as for a pulled tooth, and finding it gone."
   :unrepentant => "<lead> intends to be cross about <matter> for life, and looks well on it."
+  :asked       => "<lead> owes <other> an answer, and keeps dropping things."
+  :written_to  => "<lead> doesn't know that there's a message from <other> somewhere in the sky."
+  :courting    => "<lead> and <other> have been seen with one pair of earphones between them."
+  :pining      => "<lead> is being very cheerful, and it's fooling nobody."
+  :mending     => "<lead> has a broken heart, and has begun to suspect that it isn't fatal."
+  :approved    => "<lead> is to bring <matter> to dinner on Sunday, and is terrified."
+  :forbidden   => "<lead> is forbidden to see <matter>, and answers <other> in words of one syllable."
+  :defiant     => "<lead> won't give up <matter>, and <other> is slowly getting used to the sound of it."
+  :patient     => "<lead> and <other> have a bargain about <matter>, which falls due next Uttarayan."
 }
 
 // One person's feeling. `about` is a noun phrase that scenes quote, such as "the party wall".

@@ -1,6 +1,7 @@
 // Every scene that can play. Each module in library/ follows one kind of trouble.
+import ./library/courtship
 import ./library/everyday
 import ./library/grudges
 import ./scenes { Scene }
 
-pub const all: List<Scene> = everyday.all + grudges.all
+pub const all: List<Scene> = courtship.all + everyday.all + grudges.all

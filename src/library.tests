@@ -19,7 +19,7 @@ test "a choice only ends a feeling that its role was cast for" {
     for change in scene.choices.flat_map(choice => choice.changes) {
       :ends(role, feeling) = change else continue
       expect scene.roles[Int(role)].any(condition => {
-        condition is :has(asked) | :has_for(asked, _) and asked == feeling
+        condition is :has(wanted) | :has_for(wanted, _) and wanted == feeling
       })
     }
   }
