@@ -31,6 +31,13 @@ pub table Feeling | kind: Kind {
   forbidden       | :grudge
   defiant         | :tie
   patient         | :tie
+  torn            | :tie
+  hiding          | :hope
+  going           | :hope
+  held_back       | :tie
+  staying         | :hope
+  bolting         | :hope
+  spoken_for      | :tie
 }
 
 // A template for how things stand, in which <lead> has the feeling toward <other>. It has to be
@@ -63,6 +70,13 @@ pub table summary(feeling: Feeling) -> Str {
   :forbidden   => "<lead> is forbidden to see <matter>, and answers <other> in words of one syllable."
   :defiant     => "<lead> won't give up <matter>, and <other> is slowly getting used to the sound of it."
   :patient     => "<lead> and <other> have a bargain about <matter>, which falls due next Uttarayan."
+  :torn        => "<lead> is proud of <other>, and can hardly bear to look at <other.him>."
+  :hiding      => "<lead> has a letter about <matter>, going soft along the folds."
+  :going       => "<lead> is going away to <matter>, with a blessing and too much pickle."
+  :held_back   => "<lead> has been asked by <other> to turn down <matter>."
+  :staying     => "<lead> is staying, and is looking at the lane as if it were somewhere new."
+  :bolting     => "<lead> has said yes to <matter>. The family will have to catch up."
+  :spoken_for  => "<lead> is going away to <matter>, and <other> is learning the train times."
 }
 
 // One person's feeling. `about` is a noun phrase that scenes quote, such as "the party wall".

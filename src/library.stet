@@ -2,6 +2,7 @@
 import ./library/courtship
 import ./library/everyday
 import ./library/grudges
+import ./library/leaving
 import ./scenes { Scene }
 
-pub const all: List<Scene> = courtship.all + everyday.all + grudges.all
+pub const all: List<Scene> = courtship.all + everyday.all + grudges.all + leaving.all
