@@ -38,6 +38,12 @@ pub table Feeling | kind: Kind {
   staying         | :hope
   bolting         | :hope
   spoken_for      | :tie
+  teaching        | :tie
+  reckless        | :hope
+  champion        | :hope
+  learning        | :hope
+  in_disgrace     | :hope
+  guilty          | :tie
 }
 
 // A template for how things stand, in which <lead> has the feeling toward <other>. It has to be
@@ -77,6 +83,12 @@ pub table summary(feeling: Feeling) -> Str {
   :staying     => "<lead> is staying, and is looking at the lane as if it were somewhere new."
   :bolting     => "<lead> has said yes to <matter>. The family will have to catch up."
   :spoken_for  => "<lead> is going away to <matter>, and <other> is learning the train times."
+  :teaching    => "<lead> has a pupil, <other>, and is standing two inches taller."
+  :reckless    => "<lead> will do anything for a better kite, and somebody should be watching."
+  :champion    => "<lead> has cut a kite, and the kite gets bigger at each telling."
+  :learning    => "<lead> lost a good fight, knows why, and can't wait for tomorrow."
+  :in_disgrace => "<lead> smells strongly of mango pickle, and has a clear conscience."
+  :guilty      => "<lead> can't look <other> in the eye, and has gone off pickle."
 }
 
 // One person's feeling. `about` is a noun phrase that scenes quote, such as "the party wall".

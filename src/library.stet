@@ -1,8 +1,9 @@
 // Every scene that can play. Each module in library/ follows one kind of trouble.
+import ./library/children
 import ./library/courtship
 import ./library/everyday
 import ./library/grudges
 import ./library/leaving
 import ./scenes { Scene }
 
-pub const all: List<Scene> = courtship.all + everyday.all + grudges.all + leaving.all
+pub const all: List<Scene> = children.all + courtship.all + everyday.all + grudges.all + leaving.all

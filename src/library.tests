@@ -1,13 +1,19 @@
 import random
 import ./epilogue
 import ./narration
+import ./prose
 import ./story { Story }
 
 test "scenes have different titles, and choices are remembered differently" {
   memories = all.flat_map(scene => scene.choices.map(choice => choice.memory))
   expect Set.of(all.map(scene => scene.title)).size == all.size
   expect Set.of(memories).size == memories.size
-  expect memories.all(memory => not memory.contains("."))
+}
+
+test "a memory is told as a single sentence" {
+  for choice in all.flat_map(scene => scene.choices) {
+    expect not prose.fill(choice.memory, [:sana, :kanu, :rupa], "the jar").contains(".")
+  }
 }
 
 test "there's a scene that anyone can play alone" {

@@ -17,8 +17,8 @@ pub type Condition =
   | at_home
   | visiting
 
-// What a choice does to the neighborhood. A new feeling is about the scene's matter, which is what
-// the first feeling in its conditions is about, unless it names a matter of its own.
+// What a choice does to the neighborhood. Unless it names a matter of its own, a new feeling is
+// about the scene's matter, which comes from the first feeling in its conditions that has one.
 pub type Change =
   | ends(Role, Feeling)  // The feeling that met this role's condition.
   | gains(Role, Feeling)

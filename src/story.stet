@@ -19,7 +19,9 @@ pub data Turn {
   grounds: List<Fact>,  // The facts that it was cast from, which its decision may since have ended.
 }
 
-fn Turn.matter(self) -> Text { @grounds.first()?.about else "" }
+fn Turn.matter(self) -> Text {
+  @grounds.first_where(fact => not fact.about.is_empty())?.about else ""
+}
 
 fn Turn.player(self, role: Role) -> Person { @casting.cast[Int(role)] }
 
