@@ -44,51 +44,71 @@ pub table Feeling | kind: Kind {
   learning        | :hope
   in_disgrace     | :hope
   guilty          | :tie
+  asked_for_money | :tie
+  pretending      | :hope
+  solvent         | :hope
+  confiding       | :tie
+  sacrificing     | :tie
+  tempted         | :tie
+  shelved         | :hope
+  partners        | :tie
+  in_business     | :hope
+  encouraged      | :hope
 }
 
 // A template for how things stand, in which <lead> has the feeling toward <other>. It has to be
 // true however the feeling came about, so it never says what the reader did.
 pub table summary(feeling: Feeling) -> Str {
-  :resents     => "<lead> has not forgiven <other> over <matter>."
-  :grateful    => "<lead> owes <other> a good turn for <matter>, and knows it."
-  :sweet_on    => "<lead> always knows, without looking, which roof <other> is on."
-  :friends     => "<lead> and <other> can sit together for an hour and not need to talk."
-  :leaving     => "<lead> has been offered <matter>, and has told nobody."
-  :first_win   => "<lead> has never cut a kite, and thinks of little else."
-  :old_hand    => "<lead> was once famous for <matter>."
-  :in_debt     => "<lead> lies awake over <matter>."
-  :venture     => "<lead> dreams of <matter>."
-  :newcomer    => "<lead> came from Bengal in July, and is still called new."
-  :mourning    => "<lead> still pours a second cup of tea for <matter>."
-  :disarmed    => "<lead> had meant to stay at war with <other>, and is finding it uphill work."
-  :shamed      => "<lead> can still hear the roof laughing, and blames <other>."
-  :feuding     => "<lead> and <other> are at open war, and the lane is picking sides."
-  :civil       => "<lead> and <other> now nod to each other. Nobody mentions <matter>."
-  :reconciled  => "<lead> and <other> are sharing a reel, and telling the tale of <matter> as a joke."
-  :unburdened  => "<lead> keeps feeling for an old grudge, as for a pulled tooth, and finding it gone."
-  :unrepentant => "<lead> intends to be cross about <matter> for life, and looks well on it."
-  :asked       => "<lead> owes <other> an answer, and keeps dropping things."
-  :written_to  => "<lead> doesn't know that there's a message from <other> somewhere in the sky."
-  :courting    => "<lead> and <other> have been seen with one pair of earphones between them."
-  :pining      => "<lead> is being very cheerful, and it's fooling nobody."
-  :mending     => "<lead> has a broken heart, and has begun to suspect that it isn't fatal."
-  :approved    => "<lead> is to bring <matter> to dinner on Sunday, and is terrified."
-  :forbidden   => "<lead> is forbidden to see <matter>, and answers <other> in words of one syllable."
-  :defiant     => "<lead> won't give up <matter>, and <other> is slowly getting used to the sound of it."
-  :patient     => "<lead> and <other> have a bargain about <matter>, which falls due next Uttarayan."
-  :torn        => "<lead> is proud of <other>, and can hardly bear to look at <other.him>."
-  :hiding      => "<lead> has a letter about <matter>, going soft along the folds."
-  :going       => "<lead> is going away to <matter>, with a blessing and too much pickle."
-  :held_back   => "<lead> has been asked by <other> to turn down <matter>."
-  :staying     => "<lead> is staying, and is looking at the lane as if it were somewhere new."
-  :bolting     => "<lead> has said yes to <matter>. The family will have to catch up."
-  :spoken_for  => "<lead> is going away to <matter>, and <other> is learning the train times."
-  :teaching    => "<lead> has a pupil, <other>, and is standing two inches taller."
-  :reckless    => "<lead> will do anything for a better kite, and somebody should be watching."
-  :champion    => "<lead> has cut a kite, and the kite gets bigger at each telling."
-  :learning    => "<lead> lost a good fight, knows why, and can't wait for tomorrow."
-  :in_disgrace => "<lead> smells strongly of mango pickle, and has a clear conscience."
-  :guilty      => "<lead> can't look <other> in the eye, and has gone off pickle."
+  :resents         => "<lead> has not forgiven <other> over <matter>."
+  :grateful        => "<lead> owes <other> a good turn for <matter>, and knows it."
+  :sweet_on        => "<lead> always knows, without looking, which roof <other> is on."
+  :friends         => "<lead> and <other> can sit together for an hour and not need to talk."
+  :leaving         => "<lead> has been offered <matter>, and has told nobody."
+  :first_win       => "<lead> has never cut a kite, and thinks of little else."
+  :old_hand        => "<lead> was once famous for <matter>."
+  :in_debt         => "<lead> lies awake over <matter>."
+  :venture         => "<lead> dreams of <matter>."
+  :newcomer        => "<lead> came from Bengal in July, and is still called new."
+  :mourning        => "<lead> still pours a second cup of tea for <matter>."
+  :disarmed        => "<lead> had meant to stay at war with <other>, and is finding it uphill work."
+  :shamed          => "<lead> can still hear the roof laughing, and blames <other>."
+  :feuding         => "<lead> and <other> are at open war, and the lane is picking sides."
+  :civil           => "<lead> and <other> now nod to each other. Nobody mentions <matter>."
+  :reconciled      => "<lead> and <other> are sharing a reel, and telling the tale of <matter> as a joke."
+  :unburdened      => "<lead> keeps feeling for an old grudge, as for a pulled tooth, and finding it gone."
+  :unrepentant     => "<lead> intends to be cross about <matter> for life, and looks well on it."
+  :asked           => "<lead> owes <other> an answer, and keeps dropping things."
+  :written_to      => "<lead> doesn't know that there's a message from <other> somewhere in the sky."
+  :courting        => "<lead> and <other> have been seen with one pair of earphones between them."
+  :pining          => "<lead> is being very cheerful, and it's fooling nobody."
+  :mending         => "<lead> has a broken heart, and has begun to suspect that it isn't fatal."
+  :approved        => "<lead> is to bring <matter> to dinner on Sunday, and is terrified."
+  :forbidden       => "<lead> is forbidden to see <matter>, and answers <other> in words of one syllable."
+  :defiant         => "<lead> won't give up <matter>, and <other> is slowly getting used to the sound of it."
+  :patient         => "<lead> and <other> have a bargain about <matter>, which falls due next Uttarayan."
+  :torn            => "<lead> is proud of <other>, and can hardly bear to look at <other.him>."
+  :hiding          => "<lead> has a letter about <matter>, going soft along the folds."
+  :going           => "<lead> is going away to <matter>, with a blessing and too much pickle."
+  :held_back       => "<lead> has been asked by <other> to turn down <matter>."
+  :staying         => "<lead> is staying, and is looking at the lane as if it were somewhere new."
+  :bolting         => "<lead> has said yes to <matter>. The family will have to catch up."
+  :spoken_for      => "<lead> is going away to <matter>, and <other> is learning the train times."
+  :teaching        => "<lead> has a pupil, <other>, and is standing two inches taller."
+  :reckless        => "<lead> will do anything for a better kite, and somebody should be watching."
+  :champion        => "<lead> has cut a kite, and the kite gets bigger at each telling."
+  :learning        => "<lead> lost a good fight, knows why, and can't wait for tomorrow."
+  :in_disgrace     => "<lead> smells strongly of mango pickle, and has a clear conscience."
+  :guilty          => "<lead> can't look <other> in the eye, and has gone off pickle."
+  :asked_for_money => "<lead> has <other>'s debt written on one palm, and hasn't washed it off."
+  :pretending      => "<lead> is the life of the party, and keeps the phone face down."
+  :solvent         => "<lead> can meet <matter>, and has fallen asleep sitting up."
+  :confiding       => "<lead> has shown <other> the real accounts, which look smaller with two reading."
+  :sacrificing     => "<lead> has an errand at the pawnbroker's tomorrow, and <other> is never to know."
+  :tempted         => "<lead> keeps going over <other>'s figures, and they keep coming out right."
+  :shelved         => "<lead> says that the idea of <matter> was only ever a joke."
+  :partners        => "<lead> and <other> are partners in <matter>, and already disagree about the sign."
+  :in_business     => "<lead> is opening <matter>. It's too late to back out now."
+  :encouraged      => "<lead> is thinking about <matter> again, and has sharpened a pencil."
 }
 
 // One person's feeling. `about` is a noun phrase that scenes quote, such as "the party wall".

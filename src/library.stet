@@ -4,6 +4,8 @@ import ./library/courtship
 import ./library/everyday
 import ./library/grudges
 import ./library/leaving
+import ./library/money
 import ./scenes { Scene }
 
-pub const all: List<Scene> = children.all + courtship.all + everyday.all + grudges.all + leaving.all
+pub const all: List<Scene> =
+  children.all + courtship.all + everyday.all + grudges.all + leaving.all + money.all
