@@ -54,6 +54,14 @@ pub table Feeling | kind: Kind {
   partners        | :tie
   in_business     | :hope
   encouraged      | :hope
+  charmed         | :tie
+  homesick        | :hope
+  belonging       | :hope
+  two_homes       | :hope
+  entrusted       | :tie
+  flying_again    | :hope
+  let_go          | :hope
+  keepsake        | :hope
 }
 
 // A template for how things stand, in which <lead> has the feeling toward <other>. It has to be
@@ -109,6 +117,14 @@ pub table summary(feeling: Feeling) -> Str {
   :partners        => "<lead> and <other> are partners in <matter>, and already disagree about the sign."
   :in_business     => "<lead> is opening <matter>. It's too late to back out now."
   :encouraged      => "<lead> is thinking about <matter> again, and has sharpened a pencil."
+  :charmed         => "<lead> has picked up a word of Bengali from <other>, and is overusing it."
+  :homesick        => "<lead> is thinking of a different river."
+  :belonging       => "<lead> has just said \"our lane\" without noticing."
+  :two_homes       => "<lead> has two homes now, and will always be missing one of them."
+  :entrusted       => "<lead> has <matter>'s reel from <other>, and carries it like an egg."
+  :flying_again    => "<lead> has a string cut on one finger, and is telling <matter> all about it."
+  :let_go          => "<lead> has an empty reel, and can say <matter>'s name quite easily."
+  :keepsake        => "<lead> wears a yard of <matter>'s string round one wrist."
 }
 
 // One person's feeling. `about` is a noun phrase that scenes quote, such as "the party wall".

@@ -1,4 +1,5 @@
 // Every scene that can play. Each module in library/ follows one kind of trouble.
+import ./library/belonging
 import ./library/children
 import ./library/courtship
 import ./library/everyday
@@ -7,5 +8,10 @@ import ./library/leaving
 import ./library/money
 import ./scenes { Scene }
 
-pub const all: List<Scene> =
-  children.all + courtship.all + everyday.all + grudges.all + leaving.all + money.all
+pub const all: List<Scene> = belonging.all
+  + children.all
+  + courtship.all
+  + everyday.all
+  + grudges.all
+  + leaving.all
+  + money.all
