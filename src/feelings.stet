@@ -62,6 +62,9 @@ pub table Feeling | kind: Kind {
   flying_again    | :hope
   let_go          | :hope
   keepsake        | :hope
+  nursing         | :hope
+  bird_watching   | :hope
+  bird_keeping    | :hope
 }
 
 // A template for how things stand, in which <lead> has the feeling toward <other>. It has to be
@@ -125,6 +128,9 @@ pub table summary(feeling: Feeling) -> Str {
   :flying_again    => "<lead> has a string cut on one finger, and is telling <matter> all about it."
   :let_go          => "<lead> has an empty reel, and can say <matter>'s name quite easily."
   :keepsake        => "<lead> wears a yard of <matter>'s string round one wrist."
+  :nursing         => "<lead> has a pigeon in a shoebox, and is shushing people."
+  :bird_watching   => "<lead> believes that one particular pigeon keeps looking over."
+  :bird_keeping    => "<lead> has a lodger in a shoebox, and has named it Mr. Mehta."
 }
 
 // One person's feeling. `about` is a noun phrase that scenes quote, such as "the party wall".
