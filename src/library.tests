@@ -33,8 +33,8 @@ test "a choice only ends a feeling that its role was cast for" {
 
 // Plays a whole day with random choices. Telling it fills each template, which panics on a bad
 // slot.
-fn told_day(seed: Int) -> Story {
-  var day = Story(all, seed), reader = random.stream(seed, 1)
+fn told_day(scenes: [Scene], seed: Int) -> Story {
+  var day = Story(scenes, seed), reader = random.stream(seed, 1)
   while day.current is some(turn) {
     _ = narration.scene(turn, day.decisions)
     day.decide(reader.below(turn.casting.scene.choices.size))
@@ -46,13 +46,37 @@ fn told_day(seed: Int) -> Story {
   day
 }
 
-test "every choice of every scene comes up on some day, and can be told" {
-  set_time_limit(120s)
-  var untold = Set.of(all.flat_map(scene => scene.choices.map(choice => choice.memory)))
+// The memories of the wanted scenes' choices that no day reaches, in a few thousand tries.
+fn untold_choices(wanted: [Scene], scenes: [Scene]) -> List<Text> {
+  var untold = Set.of(wanted.flat_map(scene => scene.choices.map(choice => choice.memory)))
   for seed in 0..3000 {
-    for decision in told_day(seed).decisions { _ = untold.swap_remove(decision.choice().memory) }
+    for decision in told_day(scenes, seed).decisions {
+      _ = untold.swap_remove(decision.choice().memory)
+    }
+
     if untold.is_empty() { break }
   }
 
-  expect untold.keys() == []
+  untold.keys()
+}
+
+test "every choice of every scene comes up on some day, and can be told" {
+  set_time_limit(120s)
+  expect untold_choices(all.filter(scene => not scene.is_last_resort), all) == []
+
+  // A last resort is hardly ever needed, so it gets days with nothing else to play.
+  last_resorts = all.filter(scene => scene.is_last_resort)
+  expect untold_choices(last_resorts, last_resorts) == []
+}
+
+test "days don't repeat a scene, and at least half of all scenes follow from earlier choices" {
+  set_time_limit(120s)
+  var continuations = 0
+  for seed in 0..200 {
+    turns = told_day(all, seed).turns()
+    expect Set.of(turns.map(turn => turn.casting.scene.title)).size == 9
+    continuations += turns.count(turn => turn.grounds.any(fact => fact.cause is not none))
+  }
+
+  expect continuations >= 200 * 9 / 2
 }

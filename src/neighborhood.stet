@@ -21,8 +21,8 @@ pub fn Neighborhood.people_on(self, roof: Roof) -> List<Person> {
 
 // How likely people are to leave home in any hour, for each reason.
 const urgent_errand_chance = 0.8
-const old_errand_chance = 0.25
-const idle_visit_chance = 0.2
+const old_errand_chance = 0.15
+const idle_visit_chance = 0.1
 
 // Moves everyone to where they'll spend the next hour, except for `flier`, who has the kite.
 // People seek out those they have feelings about, and the crowd drifts to the roofs `downwind`,
@@ -36,16 +36,13 @@ pub fn Neighborhood.mingle(edit self, flier: Person?, downwind: [Roof], edit rng
   rng.shuffle(edit errands)
   errands.sort_by(fact => fact.cause is none)
   for fact in errands {
-    if fact.cause is not none {
-      if rng.chance(urgent_errand_chance) { plan_errand(edit plans, fact, downwind, edit rng) }
-    } else if fact.toward is some(other) and rng.chance(old_errand_chance) {
-      plan_meeting(edit plans, [fact.who, other], other.home)
-    }
+    chance = if fact.cause is none { old_errand_chance } else { urgent_errand_chance }
+    if rng.chance(chance) { plan_errand(edit plans, fact, downwind, edit rng) }
   }
 
   for person in Person.all {
-    if rng.chance(idle_visit_chance) {
-      plan_meeting(edit plans, [person], Roof.all[rng.below(Roof.all.size)])
+    if rng.chance(idle_visit_chance) and rng.choice(downwind) is some(roof) {
+      plan_meeting(edit plans, [person], roof)
     }
   }
 

@@ -55,7 +55,7 @@ pub fn Wind.next(self, kite: Roof, edit rng: random.Rng) -> Wind {
   claim any roof: Roof { result.carries(kite, roof) }
 
   side = if rng.chance(0.5) { 1 } else { -1 }
-  first_try = if rng.chance(0.5) { 0 } else { side }
+  first_try = if rng.chance(0.8) { 0 } else { side }
   for eighths in [first_try, 0, side, -side, 2 * side, -2 * side] {
     wind = @turned(eighths)
     if Roof.all.any(roof => wind.carries(kite, roof)) { return wind }

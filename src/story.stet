@@ -48,6 +48,7 @@ pub type Story {
     turn.from == last.turn.casting.roof
   }
 
+// The library has to have a scene that anyone can play alone.
 pub fn Story.new(library: [Scene], seed: Int) -> Story {
   claim result.decisions.is_empty() and result.current is not none
 

@@ -43,7 +43,6 @@ const a_moment_alone = Scene {
 const the_last_jalebi = Scene {
   title: "The Last Jalebi",
   roles: [[:at_home, :aged(older)], [:visiting, :at_peace_with(:lead)]],
-  is_last_resort: true,
   passage: """
     You queued for those jalebis at six this morning, and you have handed round every one but the
     last. That one you hid under a steel bowl, for when you finally sat down.
