@@ -77,7 +77,10 @@ pub fn lines(day: Story) -> List<Text> {
   for house in gather(day) {
     told += paragraph(lanterns(house.roof))
     for credit in house.credits { told += paragraph(narration.recollection(credit), "  * ") }
-    for fact in house.standing { told += paragraph(narration.state_of(fact), "    ") }
+    if not house.standing.is_empty() {
+      told += paragraph(house.standing.map(narration.state_of).join(" "))
+    }
+
     told.push("")
   }
 
@@ -101,7 +104,7 @@ fn farewell(day: Story) -> Text {
   for turn in turns { holders.push_unique(turn.casting.lead().called) }
   last = turns.last() else panic("a story begins with a scene")
   """
-    And beyond the lanterns, going {last.wind.toward} with the wind, there's a speck that was yellow
+    And beyond the lanterns, going {last.wind.toward} on the wind, there's a speck that was yellow
     by daylight. Today it belonged to {listed(holders)}. Somewhere, someone is looking up, and
     starting to run.
     """

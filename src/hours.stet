@@ -45,7 +45,7 @@ pub table cutting(hour: Hour) -> Str {
   :noon   => "A black kite comes out of the sun, and a far roof bangs its steel plates for joy."
   :one    => "You look down for one bite of jalebi. One bite is all it takes."
   :two    => "A very small girl, five lanes away, cuts it without putting down her guava."
-  :three  => "Three strings tangle, and all three part. Everybody claims the victory."
+  :three  => "Three strings tangle, and yours parts first. Both the others claim the victory."
   :four   => "It fights for a quarter of an hour, and strangers applaud when it's cut."
   :five   => "One last string crosses yours, almost gently, and it's free."
 }

@@ -16,20 +16,20 @@ pub fn prologue(first: Turn) -> List<Text> {
 
     This is about a yellow kite with a green moon on it. Whoever catches it, you will be.
 
-    It goes up from the {first.from.family} roof, on a wind blowing {first.wind.toward}, and lasts
-    four minutes. {drift(first)}
+    It goes up from the {first.from.family} roof, with the wind blowing toward the
+    {first.wind.toward}, and is cut in four minutes. {drift(first)}
     """)
 }
 
 fn drift(turn: Turn) -> Text {
-  "The kite drifts downwind, from the {turn.from.family} roof to the {turn.casting.roof.family} roof."
+  "Away it drifts, from the {turn.from.family} roof to the {turn.casting.roof.family} roof."
 }
 
 // The scene as far as its choices. `earlier` is every decision so far.
 pub fn scene(turn: Turn, earlier: [Decision]) -> List<Text> {
   var lines = heading("{capitalized(turn.hour.clock)}: {turn.casting.scene.title}")
   lines += paragraphs("{hours.sky(turn.hour)} Here comes the kite. {hours.catching(turn.hour)}")
-  lines += paragraphs(introductions(turn))
+  lines += paragraphs(introductions(turn, earlier))
   if turn.grounds.filter_map(fact => fact.cause).max() is some(cause) {
     lines += paragraphs("({recollection(earlier[cause])})")
   }
@@ -42,15 +42,17 @@ pub fn scene(turn: Turn, earlier: [Decision]) -> List<Text> {
   lines + [""]
 }
 
-fn introductions(turn: Turn) -> Text {
+fn introductions(turn: Turn, earlier: [Decision]) -> Text {
+  met = earlier.flat_map(decision => decision.turn.casting.cast)
   lead = turn.casting.lead()
-  var text = "You are {lead.introduction(lead)}."
+  var text = "You are {lead.introduction(lead, not met.has(lead))}."
   if lead.home != turn.casting.roof {
     text += " You're visiting the {turn.casting.roof.family} roof."
   }
 
   for at, person in turn.casting.cast[1..] {
-    text += " {if at == 0 { "With you is" } else { "So is" }} {person.introduction(lead)}."
+    opening = if at == 0 { "With you is" } else { "So is" }
+    text += " {opening} {person.introduction(lead, not met.has(person))}."
   }
 
   text
@@ -76,18 +78,13 @@ pub fn prompt(turn: Turn) -> Text {
 // What comes of a decision, and how the kite leaves for the next scene, if there is one.
 pub fn aftermath(decision: Decision, next: Turn?) -> List<Text> {
   turn = decision.turn
-  cutting = hours.cutting(turn.hour)
-  flight = match next {
-    some(coming) => "{weather(turn.wind, coming.wind)} {cutting} {drift(coming)}"
-    none => "{weather(turn.wind, turn.wind)} {cutting}"
-  }
-
-  [""]
-    + paragraphs(turn.tell(decision.choice().outcome))
-    + paragraphs("You tie the yellow kite to a new string and send it up. {flight}")
+  var flight = weather(turn.wind, next?.wind else turn.wind)
+  flight += " You send the yellow kite up again. {hours.cutting(turn.hour)}"
+  if next is some(coming) { flight += " {drift(coming)}" }
+  [""] + paragraphs(turn.tell(decision.choice().outcome)) + paragraphs(flight)
 }
 
 fn weather(before: Wind, now: Wind) -> Text {
-  if now == before { return "The wind is still blowing {now.toward}." }
-  "The wind swings round and blows {now.toward}."
+  if now == before { return "The wind holds, blowing toward the {now.toward}." }
+  "The wind swings round, and blows toward the {now.toward}."
 }

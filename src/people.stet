@@ -87,10 +87,12 @@ pub fn kinship(viewer: Person, other: Person) -> Str? {
   if other.gender is :female { woman } else { man }
 }
 
-// Introduces a person to the reader, who is playing `viewer`.
-pub fn Person.introduction(self, viewer: Person) -> Text {
-  match kinship(viewer, self) {
-    some(relation) => "your {relation} {@called}, {portrait(self)}"
-    none => "{@called} of the {@home.family} house, {portrait(self)}"
+// Introduces a person to the reader, who is playing `viewer`. Only a stranger needs a portrait.
+pub fn Person.introduction(self, viewer: Person, is_stranger: Bool) -> Text {
+  name = match kinship(viewer, self) {
+    some(relation) => "your {relation} {@called}"
+    none => "{@called} of the {@home.family} house"
   }
+
+  if is_stranger { "{name}, {portrait(self)}" } else { name }
 }

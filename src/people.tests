@@ -16,8 +16,9 @@ test "family words follow the generations" {
 }
 
 test "family are introduced by relation, and neighbors by house" {
-  expect Person.tirth.introduction(:rupa)
+  expect Person.tirth.introduction(:rupa, is_stranger: true)
     == "your son Tirth, nine years old and a great reader of instructions"
-  expect Person.tirth.introduction(:sana)
+  expect Person.tirth.introduction(:sana, is_stranger: true)
     == "Tirth of the Shah house, nine years old and a great reader of instructions"
+  expect Person.tirth.introduction(:sana, is_stranger: false) == "Tirth of the Shah house"
 }

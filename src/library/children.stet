@@ -116,7 +116,7 @@ const the_pickle_jar = Scene {
   roles: [[:aged([:child])], [:aged([:child]), :at_peace_with(:lead)], [:aged(older), :at_home]],
   passage: """
     You step back to admire the kite, and something goes over behind your heel. It was a jar of
-    mango pickle that had been ripening in the sun since May. It's now about six feet wide.
+    mango pickle that had been ripening in the sun for months. It's now about six feet wide.
 
     By the time that <third> turns round, you have somehow moved, and the person standing nearest,
     with oil creeping round <other.his> sandals, is <other>. "Who," says <third>, "did that?"

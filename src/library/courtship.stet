@@ -13,7 +13,7 @@ pub const all: List<Scene> = [
 
 const holding_the_reel = Scene {
   title: "Holding the Reel",
-  roles: [[:has_for(:sweet_on, :other)], []],
+  roles: [[:has_for(:sweet_on, :other), :at_peace_with(:other)], []],
   passage: """
     Everyone knows what it means when you ask somebody to hold your reel, so you have spent a year
     not asking <other>. Now <other.he> has come over to look at the yellow kite, and is standing so

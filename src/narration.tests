@@ -1,0 +1,35 @@
+import ./casting { Casting }
+import ./helpers { scene_for }
+
+fn turn_with(cast: [Person], grounds: [Fact] = []) -> Turn {
+  casting = Casting { scene: scene_for(cast.map(_ => [])), roof: :shah, cast }
+  Turn { hour: :noon, from: :desai, wind: :to_east, casting, grounds }
+}
+
+fn joined(lines: [Text]) -> Text { lines.join(" ").words().list().join(" ") }
+
+test "a scene introduces its cast, with portraits only for strangers" {
+  earlier = Decision { turn: turn_with([:sana, :yusuf]), picked: 0 }
+  expect introductions(turn_with([:sana, :tirth, :yusuf]), [earlier])
+    == "You are Sana of the Mansuri house. You're visiting the Shah roof. With you is Tirth of "
+      + "the Shah house, nine years old and a great reader of instructions. So is your "
+      + "grandfather Yusufchacha."
+}
+
+test "a scene recalls the decision that it follows from, if there is one" {
+  earlier = [Person.sana, :kanu].map(lead => Decision { turn: turn_with([lead]), picked: 0 })
+  stirred_up = Fact { who: :rupa, feeling: :venture, cause: 1 }
+  expect joined(scene(turn_with([:rupa], [stirred_up]), earlier))
+    .contains("(At noon, as Kanukaka, you waited.)")
+  expect not joined(scene(turn_with([:rupa]), earlier)).contains("(At")
+}
+
+test "the reader is told of the wind that carries the kite, and of both roofs" {
+  decision = Decision { turn: turn_with([:rupa]), picked: 0 }
+  var next = Turn { ..turn_with([:kanu]), from: :shah, wind: :to_southeast }
+  next.casting.roof = :soni
+  told = joined(aftermath(decision, next))
+  expect told.starts_with("You wait. The wind swings round, and blows toward the south-east.")
+  expect told.ends_with("from the Shah roof to the Soni roof.")
+  expect joined(aftermath(decision, none)).contains("The wind holds, blowing toward the east.")
+}
