@@ -1,6 +1,6 @@
 // What the reader can type.
 
-pub type Command = choose(Size) | quit | unknown
+pub type Command = choose(Size) | who | map | help | quit | unknown
 
 // Choices are typed from 1, and counted from 0.
 pub fn parse(line: [u8], choice_count: Size) -> Command {
@@ -12,6 +12,9 @@ pub fn parse(line: [u8], choice_count: Size) -> Command {
   }
 
   match word {
+    "who" | "w" => :who
+    "map" | "m" => :map
+    "help" | "h" | "?" => :help
     "quit" | "q" => :quit
     else => :unknown
   }
@@ -19,6 +22,9 @@ pub fn parse(line: [u8], choice_count: Size) -> Command {
 
 expect parse("1", 2) == :choose(0)
 expect parse(" 2 ", 2) == :choose(1)
+expect parse("who", 2) == :who
+expect parse("m", 2) == :map
+expect parse("?", 2) == :help
 expect parse("QUIT", 2) == :quit
 
 test "anything else decides nothing" {

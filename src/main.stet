@@ -1,10 +1,12 @@
 // Follow the Cut Kite: a story of Ahmedabad's kite festival, told a line at a time.
 import cli
 import io
+import ./asides
 import ./commands
 import ./epilogue
 import ./library
 import ./narration
+import ./neighborhood { Neighborhood }
 import ./story { Story, Turn }
 
 // Follow one kite from roof to roof, and make a decision for each person who catches it.
@@ -21,12 +23,15 @@ fn print(lines: [Text]) {
 }
 
 // Reads until the reader picks a choice. Returns none if they quit, or the input ends.
-fn ask(turn: Turn, edit input: io.Reader) -> Size? {
+fn ask(turn: Turn, neighborhood: Neighborhood, edit input: io.Reader) -> Size? {
   loop {
     Console.print(narration.prompt(turn))
     line = try input.read_line()
     match commands.parse(line, turn.casting.scene.choices.size) {
       :choose(picked) => return picked
+      :who => print(asides.who(turn.casting.roof, neighborhood))
+      :map => print(asides.map(turn))
+      :help => print(asides.help())
       :quit => return none
       :unknown => {}
     }
@@ -38,7 +43,7 @@ fn play(seed: Int) {
   while day.current is some(turn) {
     if day.decisions.is_empty() { print(narration.prologue(turn)) }
     print(narration.scene(turn, day.decisions))
-    picked = ask(turn, edit input) else break
+    picked = ask(turn, day.neighborhood, edit input) else break
     day.decide(picked)
     print(narration.aftermath(day.decisions[day.decisions.size - 1], day.current))
   }

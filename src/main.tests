@@ -77,3 +77,14 @@ test "the printed epilogue credits what was typed, and visits who was met" (
     }
   })
 }
+
+test "looking around doesn't change the story" with scenarios {
+  with_program(() => {
+    hasty = run_command("--seed 3", input: "2\n".repeat(9)).stdout
+    curious = run_command("--seed 3", input: "who\nmap\nhelp\n2\n".repeat(9)).stdout
+    expect curious.cut_text("--- Dusk ").1 == hasty.cut_text("--- Dusk ").1
+    for aside in ["\nOn the ", "North is at the top", "skip to dusk"] {
+      expect curious.count(aside) == 9 and not hasty.contains(aside)
+    }
+  })
+}

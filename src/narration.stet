@@ -72,7 +72,7 @@ pub fn state_of(fact: Fact) -> Text {
 
 pub fn prompt(turn: Turn) -> Text {
   numbers = turn.casting.scene.choices.size
-  "Type {listed(List.filled_by(numbers, at => "{at + 1}"), "or")}, or quit."
+  "Type {listed(List.filled_by(numbers, at => "{at + 1}"), "or")}. (Or who, map, help or quit.)"
 }
 
 // What comes of a decision, and how the kite leaves for the next scene, if there is one.

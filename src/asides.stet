@@ -1,0 +1,39 @@
+// What the reader can look at while they make up their mind. None of it changes the story.
+import ./narration
+import ./neighborhood { Neighborhood }
+import ./prose { listed, paragraph, paragraphs }
+import ./roofs { Roof }
+import ./story { Turn }
+
+// Everyone on the roof, and the ties, hopes and grudges that each of them has.
+pub fn who(roof: Roof, neighborhood: Neighborhood) -> List<Text> {
+  present = neighborhood.people_on(roof)
+  names = present.map(person => "{person.called}")
+  var lines = [""] + paragraphs("On the {roof.family} roof: {listed(names)}.")
+  for person in present {
+    for fact in neighborhood.facts.filter(fact => fact.who == person) {
+      lines += paragraph(narration.state_of(fact), "  {fact.feeling.kind}:".pad_end(10))
+    }
+  }
+
+  lines + [""]
+}
+
+pub fn map(turn: Turn) -> List<Text> {
+  legend = """
+    North is at the top. The kite came to the {turn.casting.roof.family} roof from the
+    {turn.from.family} roof, on a wind blowing toward the {turn.wind.toward}.
+    """
+  [""] + roofs.map_lines(turn.casting.roof) + [""] + paragraphs(legend)
+}
+
+pub fn help() -> List<Text> {
+  [
+    "",
+    "  a number  make that choice, and let the kite move on",
+    "  who       see who is on this roof, and what's on their minds",
+    "  map       see the roofs and the wind",
+    "  quit      skip to dusk",
+    "",
+  ]
+}
