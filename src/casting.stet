@@ -49,10 +49,25 @@ spec fn is_true_of(condition: Condition, person: Person, casting: Casting, facts
 // Returns every way to play the scene on this roof.
 pub fn castings(scene: Scene, roof: Roof, neighborhood: Neighborhood) -> List<Casting> {
   claim every casting in result { casting.roof == roof and may_play(casting, neighborhood) }
+  claim every casting: Casting {
+    if casting.scene == scene and casting.roof == roof and may_play(casting, neighborhood) {
+      result.has(casting)
+    }
+  }
 
-  var found = List<Casting>()
-  for cast in take lineups(neighborhood.people_on(roof), scene.roles.size) {
-    if fits(scene, roof, cast, neighborhood) { found.push(Casting { scene, roof, cast }) }
+  present = neighborhood.people_on(roof)
+  all_casts = lineups(present, scene.roles.size)
+  casts = all_casts.filter(cast => fits(scene, roof, cast, neighborhood))
+  found = casts.map(cast => Casting { scene, roof, cast })
+  prove every casting: Casting {
+    if casting.scene == scene and casting.roof == roof and may_play(casting, neighborhood) {
+      found.has(casting)
+    }
+  } by {
+    prove every person in casting.cast { present.has(person) }
+    prove all_casts.has(casting.cast)
+    prove casting == Casting { scene, roof, cast: casting.cast }
+    prove casts.has(casting.cast)
   }
 
   found
@@ -60,12 +75,22 @@ pub fn castings(scene: Scene, roof: Roof, neighborhood: Neighborhood) -> List<Ca
 
 // Every list of `size` of these people, including those that use someone twice.
 fn lineups(present: [Person], size: Size) -> List<List<Person>> {
-  var found: List<List<Person>> = [[]]
-  for _ in 0..size {
-    found = found.flat_map(lineup => present.map(person => lineup + [person]))
+  claim every lineup in result { lineup.size == size }
+  claim every lineup: List<Person> {
+    if lineup.size == size and every person in lineup { present.has(person) } { result.has(lineup) }
   }
 
-  found
+  if size == 0 { return [[]] }
+  shorter = lineups(present, size - 1)
+  longer = shorter.flat_map(lineup => present.map(person => lineup + [person]))
+  prove every lineup: List<Person> {
+    if lineup.size == size and every person in lineup { present.has(person) } { longer.has(lineup) }
+  } by {
+    prove shorter.has(lineup[..size - 1])
+    prove lineup == lineup[..size - 1] + [lineup[size - 1]]
+  }
+
+  longer
 }
 
 fn fits(scene: Scene, roof: Roof, cast: [Person], neighborhood: Neighborhood) -> Bool {

@@ -62,6 +62,7 @@ fn favorites(options: [Casting], facts: [Fact], played: [Casting]) -> List<Casti
 // Draws a scene first and then its cast, so that a scene which many people could play is no
 // likelier than one which needs a certain pair.
 fn draw(options: [Casting], edit rng: random.Rng) -> Casting? {
+  claim (result is none) == options.is_empty()
   claim if result is some(chosen) { options.has(chosen) }
 
   title = try rng.choice(Set.of(options.map(casting => casting.scene.title)).keys())
@@ -78,6 +79,28 @@ pub fn next_scene(
 ) -> Casting? {
   claim if result is some(chosen) { roofs.has(chosen.roof) and may_play(chosen, neighborhood) }
 
-  options = roofs.flat_map(roof => library.flat_map(scene => castings(scene, roof, neighborhood)))
-  draw(favorites(options, neighborhood.facts, played), edit rng)
+  // If a new scene that continues one of the reader's choices can play, then such a scene does.
+  claim every option: Casting {
+    if library.has(option.scene)
+        and roofs.has(option.roof)
+        and may_play(option, neighborhood)
+        and continues_a_choice(option, neighborhood.facts)
+        and not is_repeat(option, played) {
+      result is some(chosen) and continues_a_choice(chosen, neighborhood.facts)
+    }
+  }
+
+  draw(favorites(playable(library, roofs, neighborhood), neighborhood.facts, played), edit rng)
+}
+
+// Returns every way to play any of the scenes on any of the roofs.
+fn playable(library: [Scene], roofs: [Roof], neighborhood: Neighborhood) -> List<Casting> {
+  claim every option in result { roofs.has(option.roof) and may_play(option, neighborhood) }
+  claim every option: Casting {
+    if library.has(option.scene) and roofs.has(option.roof) and may_play(option, neighborhood) {
+      result.has(option)
+    }
+  }
+
+  roofs.flat_map(roof => library.flat_map(scene => castings(scene, roof, neighborhood)))
 }

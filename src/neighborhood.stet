@@ -16,6 +16,8 @@ pub fn Neighborhood.at_dawn() -> Neighborhood {
 pub fn Neighborhood.roof_of(self, person: Person) -> Roof { @visits.get(person) else person.home }
 
 pub fn Neighborhood.people_on(self, roof: Roof) -> List<Person> {
+  claim every person: Person { result.has(person) == (@roof_of(person) == roof) }
+
   Person.all.filter(person => @roof_of(person) == roof)
 }
 
