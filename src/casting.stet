@@ -65,8 +65,6 @@ pub fn castings(scene: Scene, roof: Roof, neighborhood: Neighborhood) -> List<Ca
     }
   } by {
     prove every person in casting.cast { present.has(person) }
-    prove all_casts.has(casting.cast)
-    prove casting == Casting { scene, roof, cast: casting.cast }
     prove casts.has(casting.cast)
   }
 

@@ -39,7 +39,6 @@ fn gather(day: Story) -> List<Household> {
   }
 
   homes = homes_met(day)
-  prove every decision in day.decisions { has_met(day, decision.turn.casting.lead().home) }
   prove every decision in day.decisions { homes.has(decision.turn.casting.lead().home) }
   homes.map(roof => Household {
     roof,
