@@ -144,6 +144,19 @@ pub data Fact {
 
 pub fn Fact.involves(self, person: Person) -> Bool { @who == person or @toward == person }
 
+// A feeling that comes up again replaces the older one. Between two people, so does a grudge
+// replace a peace, and a peace a grudge, whichever of them had it.
+pub fn Fact.replaces(self, older: Fact) -> Bool {
+  if @who == older.who and @feeling == older.feeling and @toward == older.toward { return true }
+
+  is_same_pair = @toward is some(other) and older.involves(@who) and older.involves(other)
+  is_same_pair and (breaks(@feeling, older.feeling) or breaks(older.feeling, @feeling))
+}
+
+fn breaks(grudge: Feeling, peace: Feeling) -> Bool {
+  grudge.kind is :grudge and peace is :friends | :civil | :reconciled
+}
+
 fn between(who: Person, feeling: Feeling, toward: Person, about: Str = "") -> Fact {
   Fact { who, feeling, toward, about }
 }

@@ -80,3 +80,23 @@ test "days don't repeat a scene, and at least half of all scenes follow from ear
 
   expect continuations >= 200 * 9 / 2
 }
+
+test "no day ends with two people both at peace and at war, or anyone both going and staying" {
+  set_time_limit(120s)
+  for seed in 0..400 {
+    facts = told_day(all, seed).neighborhood.facts
+    for fact in facts {
+      if fact.feeling is :friends | :civil | :reconciled and fact.toward is some(other) {
+        expect not facts.any(grudge => {
+          grudge.feeling.kind is :grudge and grudge.involves(fact.who) and grudge.involves(other)
+        })
+      }
+
+      if fact.feeling is :staying {
+        expect not facts.any(plan => {
+          plan.who == fact.who and plan.feeling is :leaving | :going | :bolting | :spoken_for
+        })
+      }
+    }
+  }
+}

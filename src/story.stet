@@ -126,11 +126,7 @@ fn apply(change: Change, turn: Turn, cause: Size, edit facts: List<Fact>) {
   }
 }
 
-// A feeling that comes up again replaces the older one.
 fn stir_up(edit facts: List<Fact>, take fresh: Fact) {
-  facts.retain(fact => {
-    not (fact.who == fresh.who and fact.feeling == fresh.feeling and fact.toward == fresh.toward)
-  })
-
+  facts.retain(fact => not fresh.replaces(fact))
   facts.push(fresh)
 }

@@ -35,10 +35,10 @@ test "a choice ends only the feeling that the scene was about" {
 }
 
 test "a new feeling remembers its matter and the decision behind it" {
-  expect after(:gains_for(:other, :friends, :lead)) == [
+  expect after(:gains_for(:other, :grateful, :lead)) == [
     wall,
     jar,
-    Fact { who: :nilesh, feeling: :friends, toward: :mukesh, about: "the wall", cause: 3 },
+    Fact { who: :nilesh, feeling: :grateful, toward: :mukesh, about: "the wall", cause: 3 },
   ]
   expect after(:gains(:lead, :in_debt))
     == [wall, jar, Fact { who: :mukesh, feeling: :in_debt, about: "the wall", cause: 3 }]
@@ -54,4 +54,10 @@ test "only the choice that was picked takes effect" (seed: Int) {
   story.decide(1)
   expect story.neighborhood.facts.filter(fact => fact.cause is not none)
     == [Fact { who: story.decisions[0].turn.casting.lead(), feeling: :venture, cause: 0 }]
+}
+
+test "a peace ends a grudge between the same two people, and no other" {
+  peace = Fact { who: :nilesh, feeling: :civil, toward: :mukesh, about: "the wall", cause: 3 }
+  expect after(:gains_for(:other, :civil, :lead)) == [jar, peace]
+  expect wall.replaces(peace) and not jar.replaces(peace)
 }

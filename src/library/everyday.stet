@@ -90,7 +90,7 @@ const the_bet = Scene {
         you can see again, <other> has climbed down the far side of the tank.
         """,
       memory: "made <other> dance on the water tank",
-      changes: [:ends(:lead, :friends), :gains_about(:other, :resents, :lead, "the dance")],
+      changes: [:gains_about(:other, :resents, :lead, "the dance")],
     },
     Choice {
       label: "Climb up there too, and dance worse.",
