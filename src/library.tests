@@ -2,6 +2,7 @@ import random
 import ./epilogue
 import ./narration
 import ./prose
+import ./roofs { Roof }
 import ./story { Story }
 
 test "scenes have different titles, and choices are remembered differently" {
@@ -99,4 +100,28 @@ test "no day ends with two people both at peace and at war, or anyone both going
       }
     }
   }
+}
+
+// The spec's rules again, checked on real days by code of the test's own.
+test "on any day, the cast is on the roof, the kite goes downwind, and each lead decides once" (
+  seed: Int,
+  picks: [Bool; 9],
+) {
+  var day = Story(all, seed), kite: Roof? = none
+  for hour, is_second in picks {
+    turn = copy day.current else panic("it isn't dusk yet")
+    (cast, roof) = (turn.casting.cast, turn.casting.roof)
+    expect Set.of(cast).size == turn.casting.scene.roles.size
+    expect cast.all(person => (day.neighborhood.visits.get(person) else person.home) == roof)
+
+    expect kite is none or kite == turn.from
+    (east, north) = (roof.east - turn.from.east, roof.north - turn.from.north)
+    expect east * turn.wind.east + north * turn.wind.north > 0
+
+    day.decide(if is_second { 1 } else { 0 })
+    expect day.decisions.size == hour + 1 and day.decisions[hour].turn.casting.lead() == cast[0]
+    kite = roof
+  }
+
+  expect day.current is none
 }

@@ -49,7 +49,7 @@ fn play(seed: Int) {
   }
 
   print(epilogue.lines(day))
-  Console.print("To live this day again and choose differently, run with --seed {seed}.")
+  print(["To live this day again and choose differently,", "run with --seed {seed}."])
 }
 
 fn main() -> u8 {

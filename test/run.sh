@@ -2,6 +2,29 @@
 # Plays the built program, $PROGRAM, in an empty folder.
 set -eu
 
-printf '1\n2\n1\n2\n1\n2\n1\n2\n1\n' | "$PROGRAM" --seed 14 > day
-[ "$(grep -c '^You are ' day)" = 9 ]
-[ "$(grep -c '^  \* At ' day)" = 9 ]
+scenes() { grep -c '^--- .*: ' "$1"; }
+credits() { sed -n '/^--- Dusk/,$p' "$1" | grep -c '^  \* At ' || true; }
+
+# Whole days, including those with the most extreme seeds.
+for seed in 14 0 -9223372036854775808 9223372036854775807; do
+  printf '1\n2\n1\n2\n1\n2\n1\n2\n1\n' | "$PROGRAM" --seed "$seed" > day
+  [ "$(scenes day)" = 9 ]
+  [ "$(credits day)" = 9 ]
+  [ -z "$(awk 'length > 78 || /[<>]/' day)" ]
+done
+
+# With no input, the first scene is shown and nothing is credited.
+"$PROGRAM" < /dev/null > day
+[ "$(scenes day)" = 1 ]
+[ "$(credits day)" = 0 ]
+
+# A line of 50 MB, bytes that aren't text and 100,000 wrong answers decide nothing. A choice counts
+# whether it ends with CR LF or with the end of the input.
+{
+  head -c 50000000 /dev/zero | tr '\0' '1'
+  printf '\n\377\376\n'
+  yes 3 | head -n 100000
+  printf '2\r\n1'
+} | "$PROGRAM" --seed 1 > day
+[ "$(scenes day)" = 3 ]
+[ "$(credits day)" = 2 ]
