@@ -18,3 +18,19 @@
 5. The epilogue mentions each of my decisions once, and none that I didn't make.
 6. The epilogue visits every household that I met, and no other.
 7. The story never gets stuck before dusk.
+
+## Other rules that a reader would notice
+- When no earlier choice can be continued, a scene about the troubles of someone already met comes
+  first. Among equals, the kite goes to someone who hasn't had it, and then chance decides.
+- A scene is only repeated in a day if nothing else can be cast.
+- People move between roofs every hour, mostly to the roofs downwind, and most of all those whom a
+  decision has touched. Whoever is flying the kite stays put, and no roof is ever left empty.
+- The wind turns by at most a quarter turn in an hour.
+- A scene that follows from a decision recalls it, in parentheses.
+- A new grudge ends a friendship or a truce between the same two people, and the reverse.
+- The epilogue tells each decision under the household of the person who made it, with households in
+  the order that they were met. It adds how the day has left each one, or if nothing there has
+  changed, one thing that's as it was.
+- A scene that was shown but not answered counts as met, and credits nothing.
+- A line that isn't a choice or a command decides nothing, and the question is asked again. Commands
+  ignore case, and can be shortened to their first letter.
