@@ -86,7 +86,9 @@ pub fn next_scene(
         and may_play(option, neighborhood)
         and continues_a_choice(option, neighborhood.facts)
         and not is_repeat(option, played) {
-      result is some(chosen) and continues_a_choice(chosen, neighborhood.facts)
+      result is some(chosen)
+        and continues_a_choice(chosen, neighborhood.facts)
+        and not is_repeat(chosen, played)
     }
   }
 

@@ -99,11 +99,11 @@ pub table summary(feeling: Feeling) -> Str {
   :patient         => "<lead> and <other> have a bargain about <matter>, which falls due next Uttarayan."
   :torn            => "<lead> is proud of <other>, and can hardly bear to look at <other.him>."
   :hiding          => "<lead> has a letter about <matter>, going soft along the folds."
-  :going           => "<lead> is going away to <matter>, with a blessing and too much pickle."
+  :going           => "<lead> is off to take up <matter>, with a blessing and too much pickle."
   :held_back       => "<lead> has been asked by <other> to turn down <matter>."
   :staying         => "<lead> is staying, and is looking at the lane as if it were somewhere new."
   :bolting         => "<lead> has said yes to <matter>. The family will have to catch up."
-  :spoken_for      => "<lead> is going away to <matter>, and <other> is learning the train times."
+  :spoken_for      => "<lead> is off to take up <matter>, and <other> is learning the train times."
   :teaching        => "<lead> has a pupil, <other>, and is standing two inches taller."
   :reckless        => "<lead> will do anything for a better kite, and somebody should be watching."
   :champion        => "<lead> has cut a kite, and the kite gets bigger at each telling."

@@ -1,4 +1,5 @@
 import random
+import ./casting { castings }
 import ./epilogue
 import ./narration
 import ./prose
@@ -124,4 +125,26 @@ test "on any day, the cast is on the roof, the kite goes downwind, and each lead
   }
 
   expect day.current is none
+}
+
+test "on any day, a chance to continue a choice is taken, on whichever roof downwind it is" (
+  seed: Int,
+  picks: [Bool; 8],
+) {
+  var day = Story(all, seed)
+  for is_second in picks {
+    day.decide(if is_second { 1 } else { 0 })
+    turn = day.current else panic("it isn't dusk yet")
+    if turn.grounds.any(fact => fact.cause is not none) { continue }
+
+    titles = day.decisions.map(decision => decision.turn.casting.scene.title)
+    for scene in all {
+      if titles.has(scene.title) { continue }
+      for roof in Roof.all.filter(roof => turn.wind.carries(turn.from, roof)) {
+        for option in castings(scene, roof, day.neighborhood) {
+          expect option.grounds(day.neighborhood.facts).all(fact => fact.cause is none)
+        }
+      }
+    }
+  }
 }

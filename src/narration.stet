@@ -61,7 +61,8 @@ fn introductions(turn: Turn, earlier: [Decision]) -> Text {
 // One sentence that credits the reader with a decision.
 pub fn recollection(decision: Decision) -> Text {
   turn = decision.turn
-  "At {turn.hour.clock}, as {turn.casting.lead().called}, you {turn.tell(decision.choice().memory)}."
+  deed = turn.tell(decision.choice().memory)
+  "At {turn.hour.clock}, as {turn.casting.lead().called}, you {deed}."
 }
 
 pub fn state_of(fact: Fact) -> Text {
