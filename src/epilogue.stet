@@ -86,7 +86,7 @@ pub fn lines(day: Story) -> List<Text> {
   told + paragraphs(farewell(day))
 }
 
-table lanterns(roof: Roof) -> Str {
+pub table lanterns(roof: Roof) -> Str {
   :desai   => "The Desais send up seven lanterns, evenly spaced. Hansaben knows what each one cost."
   :shah    => "The Shahs have eaten before sunset, as always, so their lanterns are the first up."
   :mansuri => "The Mansuris, who made half of this sky, light their lanterns after evening prayers."

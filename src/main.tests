@@ -1,6 +1,7 @@
 // These tests run the real main on a simulated machine.
 import server/scenarios { becomes_true, run_command, start_command }
 import ./roofs { Roof }
+import ./transcript { Answer, Aside }
 
 fn with_program(scene: fn()) { scenarios.run(main, autostart: false, scene) }
 
@@ -87,4 +88,26 @@ test "looking around doesn't change the story" with scenarios {
       expect curious.count(aside) == 9 and not hasty.contains(aside)
     }
   })
+}
+
+fn expect_transcript(seed: Int, answers: [Answer]) {
+  day = run_command("--seed {seed}", input: transcript.typed(answers))
+  expect day.exit_code == 0 and day.stderr == ""
+  (printed, expected) = (transcript.blocks(day.stdout), transcript.expected(seed, answers))
+  for at, block in expected { expect printed.get(at) == block }
+  expect printed.size == expected.size
+}
+
+test "every word that's printed matches the story, whatever is typed" (
+  seed: Int,
+  answers: List<Answer>,
+) with scenarios {
+  with_program(() => expect_transcript(seed, answers))
+}
+
+test "every word matches if the reader looks at everything, and leaves at any hour" with scenarios {
+  decision_count = each(0..=9)
+  answers =
+    List.filled_by(decision_count, at => Answer { asides: Aside.all, is_second: at % 3 > 0 })
+  with_program(() => expect_transcript(decision_count, answers))
 }

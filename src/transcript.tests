@@ -1,0 +1,225 @@
+// A plain model of all that a day prints. It follows a Story, and words everything itself, so it
+// mustn't call narration, prose, Turn.tell or any of the epilogue's code.
+import ./asides
+import ./epilogue
+import ./feelings { Fact }
+import ./hours
+import ./library
+import ./people { Person }
+import ./roofs { Roof }
+import ./story { Story, Turn }
+
+// What the reader types in one scene: any number of lines that decide nothing, and then a choice.
+pub data Answer { asides: List<Aside>, is_second: Bool }
+pub type Aside = who | map | help | nonsense
+
+pub fn typed(answers: [Answer]) -> Text {
+  var input = ""
+  for answer in answers {
+    for aside in answer.asides { input += "{aside}\n" }
+    input += if answer.is_second { "2\n" } else { "1\n" }
+  }
+
+  input
+}
+
+// Splits text at its blank lines, and drops the line breaks, the indents and a heading's dashes.
+pub fn blocks(text: Str) -> List<Text> {
+  text.split_text("\n\n").map(block => block.words().filter(word => not is_rule(word)).join(" "))
+}
+
+fn is_rule(word: Str) -> Bool { word.starts_with("--") and word.ends_with("--") }
+
+// The blocks that the program should print, if the input ends after these answers.
+pub fn expected(seed: Int, answers: [Answer]) -> List<Text> {
+  var day = Story(library.all, seed), shown = List<Turn>(), credits = List<Credit>()
+  var told = prologue(day.current else panic("a story begins with a scene"))
+  while copy day.current is some(turn) {
+    told += scene(turn, shown, credits) + [prompt]
+    shown.push(turn)
+    answer = answers.get(credits.size) else {
+      told.push("The day goes on without you.")
+      break
+    }
+
+    for aside in answer.asides { look(aside, turn, day, edit told) }
+    picked = if answer.is_second { 1 } else { 0 }
+    choice = turn.casting.scene.choices[picked]
+    lead = turn.casting.cast[0]
+    deed = worded(choice.memory, turn)
+    credits.push(Credit { lead, sentence: "At {turn.hour.clock}, as {lead.called}, you {deed}." })
+    day.decide(picked)
+    told += [worded(choice.outcome, turn), flight(turn, day.current)]
+  }
+
+  told += dusk(shown, credits, day.neighborhood.facts)
+  told.push("To live this day again and choose differently, run with --seed {seed}.")
+  blocks(told.join("\n\n"))
+}
+
+data Credit { lead: Person, sentence: Text }
+
+const prompt = "Type 1 or 2. (Or who, map, help or quit.)"
+
+fn prologue(first: Turn) -> List<Text> {
+  [
+    "FOLLOW THE CUT KITE",
+    "Ahmedabad, the fourteenth of January. It's Uttarayan, when the sun turns north and the whole "
+      + "city goes upstairs. In the old lane called Bulbul ni Pol, eight houses lean together "
+      + "around a square, so close that you can cross from roof to roof, and everybody does.",
+    "This is about a yellow kite with a green moon on it. Whoever catches it, you will be.",
+    "It goes up from the {first.from.family} roof, with the wind blowing toward the "
+      + "{first.wind.toward}, and is cut in four minutes. {drift(first.from, first.casting.roof)}",
+  ]
+}
+
+fn drift(from: Roof, to: Roof) -> Text {
+  "Away it drifts, from the {from.family} roof to the {to.family} roof."
+}
+
+fn scene(turn: Turn, shown: [Turn], credits: [Credit]) -> List<Text> {
+  (hour, script) = (turn.hour, turn.casting.scene)
+  var told: List<Text> = [
+    "{upper_first(hour.clock)}: {script.title}",
+    "{hours.sky(hour)} Here comes the kite. {hours.catching(hour)}",
+    cast_list(turn, shown),
+  ]
+  for at, credit in reverse credits {
+    if turn.grounds.any(fact => fact.cause == at) {
+      told.push("({credit.sentence})")
+      break
+    }
+  }
+
+  menu = "1. {script.choices[0].label} 2. {script.choices[1].label}"
+  told + [worded(script.passage, turn), worded(menu, turn)]
+}
+
+fn cast_list(turn: Turn, shown: [Turn]) -> Text {
+  (cast, roof) = (turn.casting.cast, turn.casting.roof)
+  var text = ""
+  for at, person in cast {
+    is_stranger = shown.all(earlier => not earlier.casting.cast.has(person))
+    text += "{["You are", "With you is", "So is"][at]} {person.introduction(cast[0], is_stranger)}. "
+    if at == 0 and person.home != roof { text += "You're visiting the {roof.family} roof. " }
+  }
+
+  text
+}
+
+fn look(aside: Aside, turn: Turn, day: Story, edit told: List<Text>) {
+  roof = turn.casting.roof
+  match aside {
+    :who => {
+      present =
+        Person.all.filter(person => (day.neighborhood.visits.get(person) else person.home) == roof)
+      facts = present.flat_map(person => day.neighborhood.facts.filter(fact => fact.who == person))
+      told.push("On the {roof.family} roof: {names(present)}.")
+      told.push(facts.map(fact => "{fact.feeling.kind}: {summary(fact)}").join(" "))
+    }
+    :map => {
+      told.push(roofs.map_lines(roof).join(" "))
+      told.push(
+        "North is at the top. The kite came to the {roof.family} roof from the "
+          + "{turn.from.family} roof, on a wind blowing toward the {turn.wind.toward}."
+      )
+    }
+    :help => told.push(asides.help().join(" "))
+    :nonsense => {
+      told[told.size - 1] += " {prompt}"
+      return
+    }
+  }
+
+  told.push(prompt)
+}
+
+fn flight(turn: Turn, next: Turn?) -> Text {
+  cut = "You send the yellow kite up again. {hours.cutting(turn.hour)}"
+  coming = next else return "The wind holds, blowing toward the {turn.wind.toward}. {cut}"
+  change = if coming.wind == turn.wind { "holds, blowing" } else { "swings round, and blows" }
+  "The wind {change} toward the {coming.wind.toward}. {cut} "
+    + drift(turn.casting.roof, coming.casting.roof)
+}
+
+fn dusk(shown: [Turn], credits: [Credit], facts: [Fact]) -> List<Text> {
+  var told: List<Text> = [
+    "Dusk",
+    "The wind softens, and the fighting stops. Now the tukkals come out: paper lanterns, each "
+      + "with a candle stub, tied one after another to the steadiest string in the house. They "
+      + "climb in long slanting ladders until the sky over the old city is full of small, slow "
+      + "fires.",
+  ]
+  var homes = List<Roof>(), holders = List<Person>()
+  for turn in shown {
+    holders.push_unique(turn.casting.cast[0])
+    for person in turn.casting.cast { homes.push_unique(person.home) }
+  }
+
+  for home in homes { told.push(household(home, credits, facts)) }
+  told.push(
+    "And beyond the lanterns, going {shown[shown.size - 1].wind.toward} on the wind, there's a "
+      + "speck that was yellow by daylight. Today it belonged to {names(holders)}. Somewhere, "
+      + "someone is looking up, and starting to run."
+  )
+  told
+}
+
+fn household(home: Roof, credits: [Credit], facts: [Fact]) -> Text {
+  var text = "{epilogue.lanterns(home)}", is_changed = false
+  for credit in credits {
+    if credit.lead.home == home { text += " * {credit.sentence}" }
+  }
+
+  for fact in facts {
+    if fact.who.home == home and fact.cause is not none {
+      text += " {summary(fact)}"
+      is_changed = true
+    }
+  }
+
+  if not is_changed and facts.first_where(fact => fact.who.home == home) is some(fact) {
+    text += " {summary(fact)}"
+  }
+
+  text
+}
+
+fn summary(fact: Fact) -> Text {
+  cast = [some(fact.who), fact.toward].filter_map(person => person)
+  filled(feelings.summary(fact.feeling), cast, fact.about)
+}
+
+fn worded(template: Str, turn: Turn) -> Text {
+  matters = turn.grounds.map(fact => fact.about).filter(about => about != "")
+  filled(template, turn.casting.cast, matters.first() else "")
+}
+
+fn filled(template: Str, cast: [Person], matter: Str) -> Text {
+  var text = template.replace("<matter>", matter)
+  for at, person in cast {
+    (role, gender) = (["lead", "other", "third"][at], person.gender)
+    text = text.replace("<{role}>", person.called)
+    for (slot, word) in [("he", gender.he), ("him", gender.him), ("his", gender.his)] {
+      text = text.replace("<{role}.{slot}>", word)
+      text = text.replace("<{role}.{upper_first(slot)}>", upper_first(word))
+    }
+  }
+
+  text
+}
+
+fn upper_first(word: Str) -> Text { word[..1].upper_ascii() + word[1..] }
+
+fn names(group: [Person]) -> Text {
+  var text = ""
+  for at, person in group {
+    if at > 0 {
+      text += if at == group.size - 1 { " and " } else { ", " }
+    }
+
+    text += person.called
+  }
+
+  text
+}
