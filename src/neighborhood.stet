@@ -30,19 +30,30 @@ const idle_visit_chance = 0.1
 // People seek out those they have feelings about, and the crowd drifts to the roofs `downwind`,
 // where cut kites fall. The last person at home stays there, so no roof is ever empty.
 pub fn Neighborhood.mingle(edit self, flier: Person?, downwind: [Roof], edit rng: random.Rng) {
+  claim never panics
+  claim @facts == old @facts
+  claim if flier is some(person) { @roof_of(person) == (old self).roof_of(person) }
+  claim is_every_house_minded(@visits)
+
   var plans = Map<Person, Roof>()
   if flier is some(person) { plans[person] = @roof_of(person) }
+  spec first_plans = plans
+  proof nobody_lives_alone(flier)
 
   // What the reader has stirred up comes first.
   var errands = copy @facts
   rng.shuffle(edit errands)
   errands.sort_by(fact => fact.cause is none)
   for fact in errands {
+    invariant is_every_house_minded(plans) and keeps_to(plans, first_plans)
+
     chance = if fact.cause is none { old_errand_chance } else { urgent_errand_chance }
     if rng.chance(chance) { plan_errand(edit plans, fact, downwind, edit rng) }
   }
 
   for person in Person.all {
+    invariant is_every_house_minded(plans) and keeps_to(plans, first_plans)
+
     if rng.chance(idle_visit_chance) and rng.choice(downwind) is some(roof) {
       plan_meeting(edit plans, [person], roof)
     }
@@ -62,13 +73,45 @@ fn plan_errand(edit plans: Map<Person, Roof>, fact: Fact, downwind: [Roof], edit
 
 // Sends the whole party to the roof, unless one of them is needed somewhere else.
 fn plan_meeting(edit plans: Map<Person, Roof>, party: [Person], roof: Roof) {
+  claim if is_every_house_minded(old plans) { is_every_house_minded(plans) }
+  claim keeps_to(plans, old plans)
+
   if party.any(person => plans.get(person) is some(planned) and planned != roof) { return }
 
   var proposed = copy plans
-  for person in party { proposed[person] = roof }
+  for person in party {
+    invariant keeps_to(proposed, plans)
+    invariant every other: Person { party.has(other) or proposed.get(other) == plans.get(other) }
+
+    proposed[person] = roof
+  }
+
   if party.all(person => has_someone_in(proposed, person.home)) { plans = proposed }
 }
 
 fn has_someone_in(plans: Map<Person, Roof>, home: Roof) -> Bool {
   Person.all.any(person => person.home == home and (plans.get(person) else home) == home)
+}
+
+// Each roof has one of its own family on it.
+spec fn is_every_house_minded(plans: Map<Person, Roof>) -> Bool {
+  every home: Roof {
+    any person: Person {
+      person.home == home and (plans.get(person) else home) == home
+    }
+  }
+}
+
+spec fn keeps_to(plans: Map<Person, Roof>, earlier: Map<Person, Roof>) -> Bool {
+  every person: Person {
+    if earlier.has(person) { plans.get(person) == earlier.get(person) }
+  }
+}
+
+proof fn nobody_lives_alone(away: Person?) {
+  claim every home: Roof {
+    any person in Person.all { person.home == home and away != person }
+  } by {
+    cases home
+  }
 }

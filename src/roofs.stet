@@ -34,11 +34,22 @@ pub fn Wind.carries(self, from: Roof, to: Roof) -> Bool {
     (to.east - from.east) * @east >= 0 and (to.north - from.north) * @north >= 0
   }
 
+  claim result == is_within_45_degrees(to.east - from.east, to.north - from.north, self)
+
   east = to.east - from.east
   north = to.north - from.north
   along = east * @east + north * @north
   across = east * @north - north * @east
   along > 0 and across.abs() <= along
+}
+
+// The cosine of the angle between the flight and the wind is positive, and its square is at least
+// a half.
+spec fn is_within_45_degrees(east: Int, north: Int, wind: Wind) -> Bool {
+  dot = east * wind.east + north * wind.north
+  flight_squared = east * east + north * north
+  wind_squared = wind.east * wind.east + wind.north * wind.north
+  dot > 0 and 2 * dot * dot >= flight_squared * wind_squared
 }
 
 pub fn Wind.roofs_downwind(self, from: Roof) -> List<Roof> {
@@ -52,16 +63,28 @@ fn Wind.turned(self, eighths: Int) -> Wind { Wind.all[(Int(self) + eighths).floo
 // Returns the next hour's wind. It holds or turns a little, and turns further only if it would
 // otherwise take the kite out of the neighborhood.
 pub fn Wind.next(self, kite: Roof, edit rng: random.Rng) -> Wind {
+  claim never panics
   claim any roof: Roof { result.carries(kite, roof) }
+  claim result.east * @east + result.north * @north >= 0  // At most a quarter turn.
 
   side = if rng.chance(0.5) { 1 } else { -1 }
   first_try = if rng.chance(0.8) { 0 } else { side }
+  proof has_way_out(self, kite)
   for eighths in [first_try, 0, side, -side, 2 * side, -2 * side] {
     wind = @turned(eighths)
-    if Roof.all.any(roof => wind.carries(kite, roof)) { return wind }
+    if wind.has_roof_ahead(kite) { return wind }
   }
 
   panic("every roof has another within a quarter turn of any wind")
+}
+
+fn Wind.has_roof_ahead(self, kite: Roof) -> Bool { Roof.all.any(roof => @carries(kite, roof)) }
+
+proof fn has_way_out(wind: Wind, kite: Roof) {
+  claim any eighths in [0, 2, -2] { wind.turned(eighths).has_roof_ahead(kite) } by {
+    cases wind
+    cases kite
+  }
 }
 
 // Draws the roofs with north at the top, and brackets around the one that has the kite.
