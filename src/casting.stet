@@ -1,5 +1,5 @@
 // Finds the people on a roof who can play a scene.
-import ./feelings { Fact, Feeling }
+import ./feelings { Fact, Feeling, is_dawn_first }
 import ./neighborhood { Neighborhood }
 import ./people { Person }
 import ./roofs { Roof }
@@ -142,11 +142,55 @@ fn supports(fact: Fact, person: Person, condition: Condition, cast: [Person]) ->
   }
 }
 
+// Whether one of the roles asks its player to have this feeling.
+pub spec fn calls_for(casting: Casting, fact: Fact) -> Bool {
+  any at, person in casting.cast {
+    fact.who == person and any condition in casting.scene.roles[at] {
+      condition == :has(fact.feeling)
+        or (condition is :has_for(feeling, role)
+          and fact.feeling == feeling
+          and casting.cast.get(Int(role)) is some(other)
+          and fact.toward == other)
+    }
+  }
+}
+
+// Whether the casting picks up something that the reader set in motion.
+pub spec fn picks_up_a_choice(casting: Casting, facts: [Fact]) -> Bool {
+  any fact in facts { fact.cause is not none and calls_for(casting, fact) }
+}
+
 // The facts that a casting draws on: the newest that meets each condition, in the roles' order.
 pub fn Casting.grounds(self, facts: [Fact]) -> List<Fact> {
+  claim every fact in result { facts.has(fact) and calls_for(self, fact) }
+
+  // A feeling from before dawn never hides one that the reader caused.
+  claim if is_dawn_first(facts) and picks_up_a_choice(self, facts) {
+    any fact in result { fact.cause is not none }
+  }
+
   var found = List<Fact>()
   for at, person in @cast {
-    for condition in @scene.roles[at] {
+    invariant every fact in found { facts.has(fact) and calls_for(self, fact) }
+    invariant if is_dawn_first(facts) and any fact in facts {
+      fact.cause is not none and any i in 0..at {
+        any c in @scene.roles[i] { supports(fact, @cast[i], c, @cast) }
+      }
+    } {
+      any fact in found { fact.cause is not none }
+    }
+
+    spec before = found
+    for done, condition in @scene.roles[at] {
+      invariant every fact in found { facts.has(fact) and calls_for(self, fact) }
+      invariant if (any fact in before { fact.cause is not none })
+          or (is_dawn_first(facts) and any fact in facts {
+            fact.cause is not none
+              and any c in @scene.roles[at][..done] { supports(fact, person, c, @cast) }
+          }) {
+        any fact in found { fact.cause is not none }
+      }
+
       if facts.last_where(fact => supports(fact, person, condition, @cast)) is some(fact) {
         found.push(fact)
       }

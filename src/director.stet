@@ -1,7 +1,7 @@
 // Picks the next scene from all those that could play.
 import random
-import ./casting { Casting, castings, may_play }
-import ./feelings { Fact }
+import ./casting { Casting, castings, may_play, picks_up_a_choice }
+import ./feelings { Fact, is_dawn_first }
 import ./neighborhood { Neighborhood }
 import ./roofs { Roof }
 import ./scenes { Scene }
@@ -14,11 +14,19 @@ type Appeal =
   | familiar      // It draws on the troubles of someone whom the reader has met.
   | continuation  // It draws on something that a decision of the reader's brought about.
 
+// It picks up one of the reader's choices, in a scene that hasn't played today.
+pub spec fn is_new_thread(casting: Casting, facts: [Fact], played: [Casting]) -> Bool {
+  picks_up_a_choice(casting, facts)
+    and every earlier in played { earlier.scene.title != casting.scene.title }
+}
+
 fn is_repeat(casting: Casting, played: [Casting]) -> Bool {
   played.any(earlier => earlier.scene.title == casting.scene.title)
 }
 
 fn continues_a_choice(casting: Casting, facts: [Fact]) -> Bool {
+  claim if is_dawn_first(facts) { result == picks_up_a_choice(casting, facts) }
+
   casting.grounds(facts).any(fact => fact.cause is not none)
 }
 
@@ -52,6 +60,10 @@ fn favorites(options: [Casting], facts: [Fact], played: [Casting]) -> List<Casti
         continues_a_choice(chosen, facts) and not is_repeat(chosen, played)
       }
     }
+  }
+
+  claim if is_dawn_first(facts) and any option in options { is_new_thread(option, facts, played) } {
+    every chosen in result { is_new_thread(chosen, facts, played) }
   }
 
   best = options.max_by(casting => score(casting, facts, played)) else return []
@@ -89,6 +101,17 @@ pub fn next_scene(
       result is some(chosen)
         and continues_a_choice(chosen, neighborhood.facts)
         and not is_repeat(chosen, played)
+    }
+  }
+
+  // The same, in terms that don't rely on how this module tells such a scene.
+  claim every option: Casting {
+    if is_dawn_first(neighborhood.facts)
+        and library.has(option.scene)
+        and roofs.has(option.roof)
+        and may_play(option, neighborhood)
+        and is_new_thread(option, neighborhood.facts, played) {
+      result is some(chosen) and is_new_thread(chosen, neighborhood.facts, played)
     }
   }
 

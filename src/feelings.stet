@@ -144,6 +144,13 @@ pub data Fact {
 
 pub fn Fact.involves(self, person: Person) -> Bool { @who == person or @toward == person }
 
+// The facts that the reader brought about come after all those that the day began with.
+pub spec fn is_dawn_first(facts: [Fact]) -> Bool {
+  every at, fact in facts {
+    every later in at..facts.size { fact.cause is none or facts[later].cause is not none }
+  }
+}
+
 // A feeling that comes up again replaces the older one. Between two people, so does a grudge
 // replace a peace, and a peace a grudge, whichever of them had it.
 pub fn Fact.replaces(self, older: Fact) -> Bool {

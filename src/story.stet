@@ -1,8 +1,8 @@
 // One day of the festival: where the kite has been, and what the reader decided there.
 import random
 import ./casting { Casting, may_play }
-import ./director
-import ./feelings { Fact }
+import ./director { is_new_thread }
+import ./feelings { Fact, is_dawn_first }
 import ./hours { Hour }
 import ./neighborhood { Neighborhood }
 import ./people { Person }
@@ -47,10 +47,39 @@ pub type Story {
   claim if @current is some(turn) and @decisions.last() is some(last) {
     turn.from == last.turn.casting.roof
   }
+  // If the story can pick up something that the reader set in motion, it does.
+  claim if @current is some(turn) {
+    misses_no_thread(
+      turn,
+      @library,
+      @neighborhood,
+      @decisions.map(decision => decision.turn.casting),
+    )
+  }
+  claim is_dawn_first(@neighborhood.facts)
+
+// If any new scene that picks up a choice could play on any roof downwind, the turn has such a
+// scene.
+spec fn misses_no_thread(
+  turn: Turn,
+  library: [Scene],
+  neighborhood: Neighborhood,
+  played: [Casting],
+) -> Bool {
+  every option: Casting {
+    if library.has(option.scene)
+        and turn.wind.carries(turn.from, option.roof)
+        and may_play(option, neighborhood)
+        and is_new_thread(option, neighborhood.facts, played) {
+      is_new_thread(turn.casting, neighborhood.facts, played)
+    }
+  }
+}
 
 // The library has to have a scene that anyone can play alone.
 pub fn Story.new(library: [Scene], seed: Int) -> Story {
   claim result.decisions.is_empty() and result.current is not none
+  claim result.library == library
 
   var rng = random.new(seed), neighborhood = Neighborhood.at_dawn()
   launch = Roof.all[rng.below(Roof.all.size)]
@@ -66,9 +95,12 @@ pub fn Story.decide(edit self, picked: Size) {
   // Exactly this decision is recorded, and no earlier one is changed.
   claim old @current is some(turn) and @decisions == old @decisions + [Decision { turn, picked }]
   claim (@current is none) == (@decisions.size >= Hour.all.size)
+  claim @library == old @library
 
   turn = @current.take() else panic("decide requires a current scene")
   for change in turn.casting.scene.choices[picked].changes {
+    invariant is_dawn_first(@neighborhood.facts)
+
     apply(change, turn, @decisions.size, edit @neighborhood.facts)
   }
 
@@ -98,6 +130,10 @@ fn fly(
 ) -> Turn {
   claim result.from == from and result.wind.carries(from, result.casting.roof)
   claim may_play(result.casting, neighborhood)
+  claim neighborhood.facts == old neighborhood.facts
+  claim if is_dawn_first(neighborhood.facts) {
+    misses_no_thread(result, library, neighborhood, played)
+  }
 
   wind = last_wind.next(from, edit rng)
   downwind = wind.roofs_downwind(from)
@@ -108,6 +144,8 @@ fn fly(
 }
 
 fn apply(change: Change, turn: Turn, cause: Size, edit facts: List<Fact>) {
+  claim if is_dawn_first(old facts) { is_dawn_first(facts) }
+
   match change {
     :ends(role, feeling) => facts.retain(fact => {
       not (fact.who == turn.player(role) and fact.feeling == feeling and turn.grounds.has(fact))
