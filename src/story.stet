@@ -1,8 +1,8 @@
 // One day of the festival: where the kite has been, and what the reader decided there.
 import random
-import ./casting { Casting, may_play }
+import ./casting { Casting, calls_for, may_play, picks_up_a_choice }
 import ./director { is_new_thread }
-import ./feelings { Fact, is_dawn_first }
+import ./feelings { Fact, Feeling, is_dawn_first }
 import ./hours { Hour }
 import ./neighborhood { Neighborhood }
 import ./people { Person }
@@ -57,6 +57,26 @@ pub type Story {
     )
   }
   claim is_dawn_first(@neighborhood.facts)
+  // There's one decision for each hour, and a scene is waiting at every hour until dusk.
+  claim every at, decision in @decisions { Int(decision.turn.hour) == at }
+  claim if @current is some(turn) { Int(turn.hour) == @decisions.size }
+  claim (@current is none) == (@decisions.size == Hour.all.size)
+  // A feeling is never put down to a decision that the reader hasn't made.
+  claim are_caused_within(@neighborhood.facts, @decisions.size)
+  claim if @current is some(turn) { is_grounded(turn, @neighborhood.facts) }
+
+// The turn's grounds are feelings that its roles call for. If it picks up a choice, they show it.
+spec fn is_grounded(turn: Turn, facts: [Fact]) -> Bool {
+  (every fact in turn.grounds { facts.has(fact) and calls_for(turn.casting, fact) })
+    and picks_up_a_choice(turn.casting, facts)
+      == any fact in turn.grounds { fact.cause is not none }
+}
+
+pub spec fn are_caused_within(facts: [Fact], decision_count: Int) -> Bool {
+  every fact in facts {
+    if fact.cause is some(cause) { cause < decision_count }
+  }
+}
 
 // If any new scene that picks up a choice could play on any roof downwind, the turn has such a
 // scene.
@@ -97,8 +117,20 @@ pub fn Story.decide(edit self, picked: Size) {
   claim (@current is none) == (@decisions.size >= Hour.all.size)
   claim @library == old @library
 
+  // The changes that happen are those of the choice that was picked: each once, and in order.
+  claim before apply(change, turn, cause, _) {
+    old @current == turn
+      and cause == (old @decisions).size
+      and turn.casting.scene.choices[picked].changes.get(apply.calls.size) == change
+  }
+
+  claim old @current is some(turn)
+    and apply.calls.size == turn.casting.scene.choices[picked].changes.size
+
   turn = @current.take() else panic("decide requires a current scene")
-  for change in turn.casting.scene.choices[picked].changes {
+  for done, change in turn.casting.scene.choices[picked].changes {
+    invariant apply.calls.size == done
+    invariant are_caused_within(@neighborhood.facts, @decisions.size + 1)
     invariant is_dawn_first(@neighborhood.facts)
 
     apply(change, turn, @decisions.size, edit @neighborhood.facts)
@@ -130,6 +162,8 @@ fn fly(
 ) -> Turn {
   claim result.from == from and result.wind.carries(from, result.casting.roof)
   claim may_play(result.casting, neighborhood)
+  claim result.hour == hour
+    and if is_dawn_first(neighborhood.facts) { is_grounded(result, neighborhood.facts) }
   claim neighborhood.facts == old neighborhood.facts
   claim if is_dawn_first(neighborhood.facts) {
     misses_no_thread(result, library, neighborhood, played)
@@ -145,6 +179,10 @@ fn fly(
 
 fn apply(change: Change, turn: Turn, cause: Size, edit facts: List<Fact>) {
   claim if is_dawn_first(old facts) { is_dawn_first(facts) }
+
+  // Each new feeling is put down to this decision, so that a later scene can pick it up.
+  claim every fact in facts { (old facts).has(fact) or fact.cause == cause }
+  claim has_happened(change, turn, cause, facts)
 
   match change {
     :ends(role, feeling) => facts.retain(fact => {
@@ -162,6 +200,32 @@ fn apply(change: Change, turn: Turn, cause: Size, edit facts: List<Fact>) {
       stir_up(edit facts, Fact { who, feeling, toward, about: turn.tell(matter), cause })
     }
   }
+}
+
+spec fn has_happened(change: Change, turn: Turn, cause: Size, facts: [Fact]) -> Bool {
+  cast = turn.casting.cast
+  match change {
+    :ends(role, feeling) => every fact in turn.grounds {
+      if cast.get(Int(role)) == fact.who and fact.feeling == feeling { not facts.has(fact) }
+    }
+    :gains(role, feeling) => has_gained(facts, cast.get(Int(role)), feeling, none, cause)
+    :gains_for(role, feeling, target) | :gains_about(role, feeling, target, _) =>
+      has_gained(facts, cast.get(Int(role)), feeling, cast.get(Int(target)), cause)
+  }
+}
+
+spec fn has_gained(
+  facts: [Fact],
+  who: Person?,
+  feeling: Feeling,
+  toward: Person?,
+  cause: Size,
+) -> Bool {
+  facts.last() is some(fact)
+    and who == fact.who
+    and fact.feeling == feeling
+    and fact.toward == toward
+    and fact.cause == cause
 }
 
 fn stir_up(edit facts: List<Fact>, take fresh: Fact) {
