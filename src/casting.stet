@@ -74,21 +74,33 @@ pub fn castings(scene: Scene, roof: Roof, neighborhood: Neighborhood) -> List<Ca
 // Every list of `size` of these people, including those that use someone twice.
 fn lineups(present: [Person], size: Size) -> List<List<Person>> {
   claim every lineup in result { lineup.size == size }
-  claim every lineup: List<Person> {
-    if lineup.size == size and every person in lineup { present.has(person) } { result.has(lineup) }
+  claim has_every_lineup(result, present, size)
+
+  var found: List<List<Person>> = [[]]
+  for filled in 0..size {
+    invariant every lineup in found { lineup.size == filled }
+    invariant has_every_lineup(found, present, filled)
+
+    longer = found.flat_map(lineup => present.map(person => lineup + [person]))
+    prove every lineup: List<Person> {
+      if lineup.size == filled + 1 and every person in lineup { present.has(person) } {
+        longer.has(lineup)
+      }
+    } by {
+      prove found.has(lineup[..filled])
+      prove lineup == lineup[..filled] + [lineup[filled]]
+    }
+
+    found = longer
   }
 
-  if size == 0 { return [[]] }
-  shorter = lineups(present, size - 1)
-  longer = shorter.flat_map(lineup => present.map(person => lineup + [person]))
-  prove every lineup: List<Person> {
-    if lineup.size == size and every person in lineup { present.has(person) } { longer.has(lineup) }
-  } by {
-    prove shorter.has(lineup[..size - 1])
-    prove lineup == lineup[..size - 1] + [lineup[size - 1]]
-  }
+  found
+}
 
-  longer
+spec fn has_every_lineup(found: [List<Person>], present: [Person], size: Int) -> Bool {
+  every lineup: List<Person> {
+    if lineup.size == size and every person in lineup { present.has(person) } { found.has(lineup) }
+  }
 }
 
 fn fits(scene: Scene, roof: Roof, cast: [Person], neighborhood: Neighborhood) -> Bool {

@@ -91,6 +91,12 @@ pub fn next_scene(
 ) -> Casting? {
   claim if result is some(chosen) { roofs.has(chosen.roof) and may_play(chosen, neighborhood) }
 
+  claim every option: Casting {
+    if library.has(option.scene) and roofs.has(option.roof) and may_play(option, neighborhood) {
+      result is not none
+    }
+  }
+
   // If a new scene that continues one of the reader's choices can play, then such a scene does.
   claim every option: Casting {
     if library.has(option.scene)

@@ -6,9 +6,9 @@ import ./library/everyday
 import ./library/grudges
 import ./library/leaving
 import ./library/money
-import ./scenes { Scene }
+import ./scenes { Library }
 
-pub const all: List<Scene> = belonging.all
+pub const all: Library = belonging.all
   + children.all
   + courtship.all
   + everyday.all

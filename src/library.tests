@@ -4,6 +4,7 @@ import ./epilogue
 import ./narration
 import ./prose
 import ./roofs { Roof }
+import ./scenes { Scene }
 import ./story { Story }
 
 test "scenes have different titles, and choices are remembered differently" {

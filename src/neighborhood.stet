@@ -94,7 +94,7 @@ fn has_someone_in(plans: Map<Person, Roof>, home: Roof) -> Bool {
 }
 
 // Each roof has one of its own family on it.
-spec fn is_every_house_minded(plans: Map<Person, Roof>) -> Bool {
+pub spec fn is_every_house_minded(plans: Map<Person, Roof>) -> Bool {
   every home: Roof {
     any person: Person {
       person.home == home and (plans.get(person) else home) == home

@@ -38,7 +38,24 @@ pub data Scene {
   passage: Text,
   choices: List<Choice>,
   is_last_resort: Bool = false,
-} where 1 <= roles.size <= 3, choices.size >= 2
+}
+  where 1 <= roles.size <= 3,
+    choices.size >= 2,
+    choices.all(choice => choice.changes.all(change => change.fits_cast(roles.size)))
+
+// Whether a cast of this size has every role that the change names.
+pub fn Change.fits_cast(self, size: Size) -> Bool {
+  match self {
+    :ends(role, _) | :gains(role, _) => Int(role) < size
+    :gains_for(role, _, target) | :gains_about(role, _, target, _) =>
+      Int(role) < size and Int(target) < size
+  }
+}
+
+pub fn Scene.is_for_anyone(self) -> Bool { @roles.size == 1 and @roles[0].is_empty() }
+
+// With a scene that anyone can play alone, the kite has somewhere to land on any roof.
+pub type Library = List<Scene> where it.any(scene => scene.is_for_anyone())
 
 pub const young: List<Age> = [:child, :young_adult]
 pub const grown: List<Age> = [:young_adult, :parent, :elder]

@@ -4,11 +4,11 @@ import ./casting { Casting, calls_for, may_play, picks_up_a_choice }
 import ./director { is_new_thread }
 import ./feelings { Fact, Feeling, is_dawn_first }
 import ./hours { Hour }
-import ./neighborhood { Neighborhood }
+import ./neighborhood { Neighborhood, is_every_house_minded }
 import ./people { Person }
 import ./prose
 import ./roofs { Roof, Wind }
-import ./scenes { Change, Choice, Role, Scene }
+import ./scenes { Change, Choice, Library, Role, Scene }
 
 // One flight of the kite, and the scene that plays where it lands.
 pub data Turn {
@@ -33,7 +33,7 @@ pub data Decision { turn: Turn, picked: Size } where picked < turn.casting.scene
 pub fn Decision.choice(self) -> read Choice { @turn.casting.scene.choices[@picked] }
 
 pub type Story {
-  library: List<Scene>,
+  library: Library,
   rng: random.Rng,
   pub readonly neighborhood: Neighborhood,
   pub readonly decisions: List<Decision>,
@@ -96,8 +96,9 @@ spec fn misses_no_thread(
   }
 }
 
-// The library has to have a scene that anyone can play alone.
-pub fn Story.new(library: [Scene], seed: Int) -> Story {
+pub fn Story.new(library: Library, seed: Int) -> Story {
+  claim never panics
+  claim terminates
   claim result.decisions.is_empty() and result.current is not none
   claim result.library == library
 
@@ -111,6 +112,9 @@ pub fn Story.new(library: [Scene], seed: Int) -> Story {
 // Takes one of the current scene's choices, counting from 0, and cuts the string.
 pub fn Story.decide(edit self, picked: Size) {
   require @current is some(turn) and picked < turn.casting.scene.choices.size
+
+  claim never panics except [prose.fill]
+  claim terminates
 
   // Exactly this decision is recorded, and no earlier one is changed.
   claim old @current is some(turn) and @decisions == old @decisions + [Decision { turn, picked }]
@@ -152,7 +156,7 @@ pub fn Story.turns(self) -> List<Turn> {
 
 // Lets an hour pass, in which the wind shifts and people move, and finds where the kite lands.
 fn fly(
-  library: [Scene],
+  library: Library,
   hour: Hour,
   from: Roof,
   last_wind: Wind,
@@ -160,6 +164,7 @@ fn fly(
   edit neighborhood: Neighborhood,
   edit rng: random.Rng,
 ) -> Turn {
+  claim never panics
   claim result.from == from and result.wind.carries(from, result.casting.roof)
   claim may_play(result.casting, neighborhood)
   claim result.hour == hour
@@ -172,9 +177,23 @@ fn fly(
   wind = last_wind.next(from, edit rng)
   downwind = wind.roofs_downwind(from)
   neighborhood.mingle(played.last()?.lead(), downwind, edit rng)
+  proof has_a_scene(library, downwind, neighborhood)
   casting = director.next_scene(library, downwind, neighborhood, played, edit rng)
     else panic("no roof is empty, and the library has a scene that anyone can play alone")
   Turn { hour, from, wind, casting, grounds: casting.grounds(neighborhood.facts) }
+}
+
+proof fn has_a_scene(library: Library, roofs: [Roof], neighborhood: Neighborhood) {
+  require roofs.size > 0, is_every_house_minded(neighborhood.visits)
+  claim any option: Casting {
+    library.has(option.scene) and roofs.has(option.roof) and may_play(option, neighborhood)
+  }
+
+  roof = roofs[0]
+  if library.first_where(scene => scene.is_for_anyone()) is some(scene)
+      and Person.all.first_where(person => neighborhood.roof_of(person) == roof) is some(person) {
+    prove may_play(Casting { scene, roof, cast: [person] }, neighborhood)
+  }
 }
 
 fn apply(change: Change, turn: Turn, cause: Size, edit facts: List<Fact>) {
