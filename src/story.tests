@@ -1,4 +1,6 @@
 import ./helpers { scene_for }
+import ./library
+import ./narration
 
 test "the kite goes downwind from roof to roof, for one decision an hour" (seed: Int) {
   var story = Story([scene_for([[]])], seed), last: Turn? = none
@@ -60,4 +62,65 @@ test "a peace ends a grudge between the same two people, and no other" {
   peace = Fact { who: :nilesh, feeling: :civil, toward: :mukesh, about: "the wall", cause: 3 }
   expect after(:gains_for(:other, :civil, :lead)) == [jar, peace]
   expect wall.replaces(peace) and not jar.replaces(peace)
+}
+
+// Whether a template can be filled depends only on which parts its facts have.
+data Shape { feeling: Feeling, has_target: Bool, has_matter: Bool }
+
+fn shape_of(fact: Fact) -> Shape {
+  Shape { feeling: fact.feeling, has_target: fact.toward is not none, has_matter: fact.about != "" }
+}
+
+// Every way to ground the scene in these facts, whoever has them.
+fn groundings(scene: Scene, facts: [Fact]) -> List<List<Fact>> {
+  var ways: List<List<Fact>> = [[]]
+  for condition in scene.roles.flat_map(conditions => conditions) {
+    if condition is :has(feeling) | :has_for(feeling, _) {
+      matching = facts.filter(fact => fact.feeling == feeling)
+      ways = ways.flat_map(way => matching.map(fact => way + [fact]))
+    }
+  }
+
+  ways
+}
+
+// Tells the scene and each of its choices, and returns the facts that they can bring about.
+fn tell_every_way(scene: Scene, grounds: [Fact]) -> List<Fact> {
+  cast = [Person.sana, :kanu, :rupa].first_items(scene.roles.size)
+  casting = Casting { scene, roof: :shah, cast }
+  turn = Turn { hour: :noon, from: :desai, wind: :to_east, casting, grounds }
+  var told = narration.scene(turn, []), brought = List<Fact>()
+  for picked, choice in scene.choices {
+    decision = Decision { turn, picked }
+    told += narration.aftermath(decision, none) + [narration.recollection(decision)]
+    for change in choice.changes {
+      var facts = List<Fact>()
+      apply(change, turn, 0, edit facts)
+      brought += facts.map(fact => Fact { ..fact, cause: none })
+    }
+  }
+
+  expect told.all(line => not line.contains("<") and not line.contains(">"))
+  brought
+}
+
+// Sampled days could miss the one path on which a feeling has lost its matter. This follows every
+// path, until no new shape of fact turns up. A slot that can't be filled panics.
+test "every template can be filled, however the feelings behind it came about" {
+  var samples = Map.of(feelings.at_dawn, fact => (shape_of(fact), fact)), titles = Set<Text>()
+  loop {
+    known = samples.values()
+    for scene in library.all {
+      for grounds in groundings(scene, known) {
+        titles.add(scene.title)
+        for fact in tell_every_way(scene, grounds) { samples[shape_of(fact)] = fact }
+      }
+    }
+
+    if samples.size == known.size { break }
+  }
+
+  for _, fact in samples { expect not narration.state_of(fact).contains("<") }
+  expect titles.size == library.all.size
+  expect Set.of(samples.values().map(fact => fact.feeling)).size == Feeling.all.size
 }
