@@ -9,7 +9,11 @@ import ./scenes { Condition, Role, Scene }
 pub data Casting { scene: Scene, roof: Roof, cast: List<Person> }
   where cast.size == scene.roles.size
 
-pub fn Casting.lead(self) -> Person { @cast[0] }
+pub fn Casting.lead(self) -> Person {
+  claim result == @cast[Int(Role.lead)]
+
+  @cast[0]
+}
 
 // The spec's rule: every role is filled by a different person who meets its conditions and is on
 // that roof.

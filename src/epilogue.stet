@@ -1,6 +1,7 @@
 // Dusk: the lanterns rise, and the story gathers up the households that the reader met.
 import ./feelings { Fact }
 import ./narration
+import ./people { Person }
 import ./prose { listed, paragraph, paragraphs }
 import ./roofs { Roof }
 import ./story { Decision, Story }
@@ -65,25 +66,75 @@ fn standing(roof: Roof, facts: [Fact]) -> List<Fact> {
 }
 
 pub fn lines(day: Story) -> List<Text> {
+  // Between its opening and its farewell, it visits each household that was gathered, once.
+  claim result == nightfall(day) + gather(day).flat_map(visit) + farewell(day)
+
+  // No line about any decision is left out.
+  claim every decision in day.decisions {
+    every line in credit(decision) { result.has(line) }
+  }
+
+  // No part of it recalls a decision that the reader didn't make, or a house that they didn't meet.
+  claim before narration.recollection(decision) { day.decisions.has(decision) }
+  claim before lanterns(roof) { has_met(day, roof) }
+
+  houses = gather(day)
+  visits = houses.flat_map(visit)
+  prove every house in houses {
+    every line in visit(house) { visits.has(line) }
+  }
+
+  prove every house in houses {
+    every decision in house.credits {
+      every line in credit(decision) { visit(house).has(line) }
+    }
+  }
+
+  prove every decision in day.decisions {
+    every line in credit(decision) { visits.has(line) }
+  }
+
+  told = nightfall(day) + visits + farewell(day)
+  told
+}
+
+fn nightfall(day: Story) -> List<Text> {
   var told = List<Text>()
   if day.current is not none { told += [""] + paragraphs("The day goes on without you.") }
-  told += narration.heading("Dusk") + paragraphs("""
+  told + narration.heading("Dusk") + paragraphs("""
     The wind softens, and the fighting stops. Now the tukkals come out: paper lanterns, each with a
     candle stub, tied one after another to the steadiest string in the house. They climb in long
     slanting ladders until the sky over the old city is full of small, slow fires.
     """)
+}
 
-  for house in gather(day) {
-    told += paragraph(lanterns(house.roof))
-    for credit in house.credits { told += paragraph(narration.recollection(credit), "  * ") }
-    if not house.standing.is_empty() {
-      told += paragraph(house.standing.map(narration.state_of).join(" "))
-    }
-
-    told.push("")
+fn visit(house: Household) -> List<Text> {
+  claim result
+    == paragraph(lanterns(house.roof))
+      + house.credits.flat_map(credit)
+      + news(house.standing)
+      + [""]
+  claim every decision in house.credits {
+    every line in credit(decision) { result.has(line) }
   }
 
-  told + paragraphs(farewell(day))
+  credits = house.credits.flat_map(credit)
+  prove every decision in house.credits {
+    every line in credit(decision) { credits.has(line) }
+  }
+
+  told = paragraph(lanterns(house.roof)) + credits + news(house.standing) + [""]
+  told
+}
+
+fn credit(decision: Decision) -> List<Text> {
+  claim result == paragraph(narration.recollection(decision), "  * ")
+
+  paragraph(narration.recollection(decision), "  * ")
+}
+
+fn news(facts: [Fact]) -> List<Text> {
+  if facts.is_empty() { [] } else { paragraph(facts.map(narration.state_of).join(" ")) }
 }
 
 pub table lanterns(roof: Roof) -> Str {
@@ -97,14 +148,25 @@ pub table lanterns(roof: Roof) -> Str {
   :rathod  => "The Rathods light their lanterns by the glow of a spare rickshaw headlamp."
 }
 
-fn farewell(day: Story) -> Text {
-  turns = day.turns()
-  var holders = List<Text>()
-  for turn in turns { holders.push_unique(turn.casting.lead().called) }
-  last = turns.last() else panic("a story begins with a scene")
-  """
+// Everyone who had the kite, in the order that they first caught it.
+fn holders(day: Story) -> List<Person> {
+  claim every person: Person {
+    result.has(person)
+      == ((any decision in day.decisions { decision.turn.casting.cast[0] == person })
+        or (day.current is some(turn) and turn.casting.cast[0] == person))
+  }
+
+  Set.of(day.turns().map(turn => turn.casting.lead())).keys()
+}
+
+fn farewell(day: Story) -> List<Text> {
+  claim before listed(names, _) { names == holders(day).map(person => "{person.called}") }
+
+  names = holders(day).map(person => "{person.called}")
+  last = day.turns().last() else panic("a story begins with a scene")
+  paragraphs("""
     And beyond the lanterns, going {last.wind.toward} on the wind, there's a speck that was yellow
-    by daylight. Today it belonged to {listed(holders)}. Somewhere, someone is looking up, and
+    by daylight. Today it belonged to {listed(names)}. Somewhere, someone is looking up, and
     starting to run.
-    """
+    """)
 }
