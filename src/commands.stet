@@ -5,6 +5,9 @@ pub type Command = choose(Size) | who | map | help | quit | unknown
 // Choices are typed from 1, and counted from 0.
 pub fn parse(line: [u8], choice_count: Size) -> Command {
   claim if result is :choose(picked) { picked < choice_count }
+  claim every picked in 0..choice_count {
+    (result == :choose(picked)) == (line.trim().lower_ascii().parse_digits(10) == picked + 1)
+  }
 
   word = line.trim().lower_ascii()
   if word.parse_digits(10) is some(number) and 1 <= number <= choice_count {

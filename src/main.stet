@@ -19,11 +19,25 @@ Options is cli.Cli
 const fresh_seed_count = 1_000_000  // Few enough digits to write down.
 
 fn print(lines: [Text]) {
+  claim io.printed() == lines.flat_map(line => line.bytes + ['\n'])
+
   for line in lines { Console.print(line) }
 }
 
 // Reads until the reader picks a choice. Returns none if they quit, or the input ends.
 fn ask(turn: Turn, neighborhood: Neighborhood, edit input: io.Reader) -> Size? {
+  // The choice that it returns is the one on the line that it has just read.
+  claim if succeeds and result is some(picked) {
+    picked < turn.casting.scene.choices.size
+      and last io.Reader.read_line(_, _) returned some(line)
+      and commands.parse(line, turn.casting.scene.choices.size) == :choose(picked)
+  }
+
+  // `who` looks at the roof that the scene is on.
+  claim before asides.who(roof, people) {
+    roof == turn.casting.roof and identical(people, neighborhood)
+  }
+
   loop {
     Console.print(narration.prompt(turn))
     line = try input.read_line()
@@ -39,8 +53,42 @@ fn ask(turn: Turn, neighborhood: Neighborhood, edit input: io.Reader) -> Size? {
 }
 
 fn play(seed: Int) {
+  // Only a template that can't be filled could make it panic, and story.tests rules that out.
+  claim never panics except [prose.fill]
+  claim before Story.new(scenes, _) { scenes == library.all }
+
+  // The reader is asked about the scene that they were just shown.
+  claim before ask(turn, _, _) { last narration.scene(shown, _) returned _ and shown == turn }
+
+  // Each decision is the reader's latest answer to the waiting scene, and no answer is lost or used
+  // twice.
+  claim before Story.decide(day, picked) {
+    last ask(turn, _, _) returned some(answer) and answer == picked and day.current == turn
+  }
+
+  claim before Story.decide(_, _) { Story.decide.calls.size + 1 == ask.calls.size }
+
+  // The outcome that's told is that of the answer.
+  claim before narration.aftermath(decision, _) {
+    last ask(turn, _, _) returned some(answer)
+      and decision.turn == turn
+      and decision.picked == answer
+  }
+
+  // There's one epilogue, of the whole day. It comes early only if the reader leaves.
+  claim before epilogue.lines(day) { day.decisions.size == Story.decide.calls.size }
+  claim before epilogue.lines(day) { day.current is none or last ask(_, _, _) returned none }
+  claim if succeeds { epilogue.lines.calls.size == 1 }
+
+  // All that's told is printed.
+  claim after narration.scene(_, _) returned told { print(told) called }
+  claim after narration.aftermath(_, _) returned told { print(told) called }
+  claim after epilogue.lines(_) returned told { print(told) called }
+
   var day = Story(library.all, seed), input = io.stdin()
   while day.current is some(turn) {
+    invariant day.decisions.size == Story.decide.calls.size == ask.calls.size
+
     if day.decisions.is_empty() { print(narration.prologue(turn)) }
     print(narration.scene(turn, day.decisions))
     picked = ask(turn, day.neighborhood, edit input) else break

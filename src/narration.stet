@@ -4,7 +4,7 @@ import ./hours
 import ./people { Person }
 import ./prose { capitalized, listed, paragraph, paragraphs }
 import ./roofs { Wind }
-import ./story { Decision, Turn }
+import ./story { Decision, Turn, are_caused_within }
 
 pub fn heading(title: Str) -> List<Text> { ["--- {title} ".pad_end(prose.line_width, '-'), ""] }
 
@@ -27,6 +27,10 @@ fn drift(turn: Turn) -> Text {
 
 // The scene as far as its choices. `earlier` is every decision so far.
 pub fn scene(turn: Turn, earlier: [Decision]) -> List<Text> {
+  proved require are_caused_within(turn.grounds, earlier.size)
+  claim never panics except [prose.fill]
+  claim result.last_items(menu(turn).size + 1) == menu(turn) + [""]
+
   var lines = heading("{capitalized(turn.hour.clock)}: {turn.casting.scene.title}")
   lines += paragraphs("{hours.sky(turn.hour)} Here comes the kite. {hours.catching(turn.hour)}")
   lines += paragraphs(introductions(turn, earlier))
@@ -34,12 +38,22 @@ pub fn scene(turn: Turn, earlier: [Decision]) -> List<Text> {
     lines += paragraphs("({recollection(earlier[cause])})")
   }
 
-  lines += paragraphs(turn.tell(turn.casting.scene.passage))
+  lines + paragraphs(turn.tell(turn.casting.scene.passage)) + menu(turn) + [""]
+}
+
+fn menu(turn: Turn) -> List<Text> {
+  // Every choice is listed, beside the number that picks it.
+  spec choices = turn.casting.scene.choices
+  claim result == range_list(0, choices.size).flat_map(picked => {
+    paragraph(turn.tell(choices[picked].label), "  {picked + 1}. ")
+  })
+
+  var lines = List<Text>()
   for at, choice in turn.casting.scene.choices {
     lines += paragraph(turn.tell(choice.label), "  {at + 1}. ")
   }
 
-  lines + [""]
+  lines
 }
 
 fn introductions(turn: Turn, earlier: [Decision]) -> Text {
@@ -60,6 +74,10 @@ fn introductions(turn: Turn, earlier: [Decision]) -> Text {
 
 // One sentence that credits the reader with a decision.
 pub fn recollection(decision: Decision) -> Text {
+  claim before Turn.tell(turn, template) {
+    turn == decision.turn and template == turn.casting.scene.choices[decision.picked].memory
+  }
+
   turn = decision.turn
   deed = turn.tell(decision.choice().memory)
   "At {turn.hour.clock}, as {turn.casting.lead().called}, you {deed}."
@@ -78,6 +96,10 @@ pub fn prompt(turn: Turn) -> Text {
 
 // What comes of a decision, and how the kite leaves for the next scene, if there is one.
 pub fn aftermath(decision: Decision, next: Turn?) -> List<Text> {
+  // It begins with the outcome of the choice that was picked.
+  spec outcome = decision.turn.casting.scene.choices[decision.picked].outcome
+  claim ([""] + paragraphs(decision.turn.tell(outcome))).is_prefix_of(result)
+
   turn = decision.turn
   var flight = weather(turn.wind, next?.wind else turn.wind)
   flight += " You send the yellow kite up again. {hours.cutting(turn.hour)}"
