@@ -75,6 +75,15 @@ fn play(seed: Int) {
       and decision.picked == answer
   }
 
+  // The flight that's told is the one to the next scene.
+  claim before narration.scene(turn, earlier) {
+    if earlier.is_empty() {
+      last narration.prologue(first) returned _ and first == turn
+    } else {
+      last narration.aftermath(_, next) returned _ and next == turn
+    }
+  }
+
   // There's one epilogue, of the whole day. It comes early only if the reader leaves.
   claim before epilogue.lines(day) { day.decisions.size == Story.decide.calls.size }
   claim before epilogue.lines(day) { day.current is none or last ask(_, _, _) returned none }
@@ -88,6 +97,8 @@ fn play(seed: Int) {
   var day = Story(library.all, seed), input = io.stdin()
   while day.current is some(turn) {
     invariant day.decisions.size == Story.decide.calls.size == ask.calls.size
+    invariant day.decisions.is_empty()
+      or (last narration.aftermath(_, next) returned _ and next == day.current)
 
     if day.decisions.is_empty() { print(narration.prologue(turn)) }
     print(narration.scene(turn, day.decisions))

@@ -60,12 +60,16 @@ pub fn Wind.roofs_downwind(self, from: Roof) -> List<Roof> {
 
 fn Wind.turned(self, eighths: Int) -> Wind { Wind.all[(Int(self) + eighths).floor_mod(8)] }
 
+pub spec fn is_within_quarter_turn(a: Wind, b: Wind) -> Bool {
+  a.east * b.east + a.north * b.north >= 0
+}
+
 // Returns the next hour's wind. It holds or turns a little, and turns further only if it would
 // otherwise take the kite out of the neighborhood.
 pub fn Wind.next(self, kite: Roof, edit rng: random.Rng) -> Wind {
   claim never panics
   claim any roof: Roof { result.carries(kite, roof) }
-  claim result.east * @east + result.north * @north >= 0  // At most a quarter turn.
+  claim is_within_quarter_turn(result, self)
 
   side = if rng.chance(0.5) { 1 } else { -1 }
   first_try = if rng.chance(0.8) { 0 } else { side }

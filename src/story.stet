@@ -7,7 +7,7 @@ import ./hours { Hour }
 import ./neighborhood { Neighborhood, is_every_house_minded }
 import ./people { Person }
 import ./prose
-import ./roofs { Roof, Wind }
+import ./roofs { Roof, Wind, is_within_quarter_turn }
 import ./scenes { Change, Choice, Library, Role, Scene }
 
 // One flight of the kite, and the scene that plays where it lands.
@@ -47,6 +47,11 @@ pub type Story {
   claim if @current is some(turn) and @decisions.last() is some(last) {
     turn.from == last.turn.casting.roof
   }
+  // Whoever was flying it has stayed put, and the wind has turned by at most a quarter turn.
+  claim if @current is some(turn) and @decisions.last() is some(last) {
+    @neighborhood.roof_of(last.turn.casting.cast[0]) == turn.from
+      and is_within_quarter_turn(turn.wind, last.turn.wind)
+  }
   // If the story can pick up something that the reader set in motion, it does.
   claim if @current is some(turn) {
     misses_no_thread(
@@ -57,6 +62,7 @@ pub type Story {
     )
   }
   claim is_dawn_first(@neighborhood.facts)
+  claim is_every_house_minded(@neighborhood.visits)
   // There's one decision for each hour, and a scene is waiting at every hour until dusk.
   claim every at, decision in @decisions { Int(decision.turn.hour) == at }
   claim if @current is some(turn) { Int(turn.hour) == @decisions.size }
@@ -169,7 +175,12 @@ fn fly(
   claim may_play(result.casting, neighborhood)
   claim result.hour == hour
     and if is_dawn_first(neighborhood.facts) { is_grounded(result, neighborhood.facts) }
-  claim neighborhood.facts == old neighborhood.facts
+  claim is_within_quarter_turn(result.wind, last_wind)
+  claim neighborhood.facts == old neighborhood.facts and is_every_house_minded(neighborhood.visits)
+  claim if played.last() is some(last) {
+    neighborhood.roof_of(last.cast[0]) == (old neighborhood).roof_of(last.cast[0])
+  }
+
   claim if is_dawn_first(neighborhood.facts) {
     misses_no_thread(result, library, neighborhood, played)
   }
