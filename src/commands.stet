@@ -30,6 +30,13 @@ expect parse("m", 2) == :map
 expect parse("?", 2) == :help
 expect parse("QUIT", 2) == :quit
 
+test "a command ignores case, and can be shortened to its first letter" {
+  (word, command) =
+    each(("who", Command.who), ("map", Command.map), ("help", Command.help), ("quit", Command.quit))
+  typed = each(word, word[..1])
+  expect parse(typed, 2) == command and parse(typed.upper_ascii(), 2) == command
+}
+
 test "anything else decides nothing" {
   expect parse(each("", "0", "3", "-1", "1 2", "1x", "99999999999999999999999"), 2) == :unknown
   expect parse([0xff], 2) == :unknown

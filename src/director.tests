@@ -34,6 +34,13 @@ test "failing that, the troubles of someone already met come first" (seed: Int) 
     == starring(:neha, letter)
 }
 
+test "someone is met in any role, and a trouble is also its target's" (seed: Int) {
+  played = [Casting { scene: scene_for([[], []], "Earlier"), roof: :shah, cast: [:tirth, :nilesh] }]
+  quarrel = scene_for([[:has(:resents)]], "Quarrel")
+  expect pick([scene_for([[]]), quarrel], Roof.all, Neighborhood.at_dawn(), played, seed)
+    == starring(:mukesh, quarrel)
+}
+
 test "a last resort gives way to any new scene, and a repeat to a last resort" (seed: Int) {
   filler = Scene { ..scene_for([[]], "Filler"), is_last_resort: true }
   usual = scene_for([[]], "Usual")

@@ -111,3 +111,9 @@ test "every word matches if the reader looks at everything, and leaves at any ho
     List.filled_by(decision_count, at => Answer { asides: Aside.all, is_second: at % 3 > 0 })
   with_program(() => expect_transcript(decision_count, answers))
 }
+
+test "quitting is like ending the input, and nothing after it is read" with scenarios {
+  with_program(() => {
+    expect run_command("--seed 5", input: "2\nquit\n1\n") == run_command("--seed 5", input: "2\n")
+  })
+}

@@ -24,6 +24,14 @@ test "a scene recalls the decision that it follows from, if there is one" {
   expect not joined(scene(turn_with([:rupa]), earlier)).contains("(At")
 }
 
+test "a scene that follows from two decisions recalls the later one" {
+  earlier = [Person.sana, :kanu].map(lead => Decision { turn: turn_with([lead]), picked: 0 })
+  causes = each([0, 1], [1, 0])
+  grounds = causes.map(cause => Fact { who: :rupa, feeling: :venture, cause })
+  told = joined(scene(turn_with([:rupa], grounds), earlier))
+  expect told.contains("(At noon, as Kanukaka, you waited.)") and told.count("(At") == 1
+}
+
 test "the reader is told of the wind that carries the kite, and of both roofs" {
   decision = Decision { turn: turn_with([:rupa]), picked: 0 }
   var next = Turn { ..turn_with([:kanu]), from: :shah, wind: :to_southeast }

@@ -43,3 +43,9 @@ test "the map marks the kite's roof" {
     "     Das         Soni        Macwan",
   ]
 }
+
+test "the map marks one roof, wherever the kite is" {
+  kite = each(Roof.all)
+  drawn = map_lines(kite).join("\n")
+  expect drawn.contains("[{kite.family}]") and drawn.count("[") == 1
+}

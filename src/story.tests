@@ -64,6 +64,18 @@ test "a peace ends a grudge between the same two people, and no other" {
   expect wall.replaces(peace) and not jar.replaces(peace)
 }
 
+test "any grudge and any peace end each other, whichever of the two people has them" {
+  (who, toward) = each((Person.mukesh, Person.nilesh), (Person.nilesh, Person.mukesh))
+  peace = Fact { who, feeling: each(:friends, :civil, :reconciled), toward }
+  for feeling in Feeling.all {
+    other = Fact { ..wall, feeling }
+    is_grudge = feeling is :resents | :shamed | :feuding | :unrepentant | :forbidden
+    is_renewal = who == wall.who and feeling == peace.feeling
+    expect peace.replaces(other) == (is_grudge or is_renewal)
+    expect other.replaces(peace) == (is_grudge or is_renewal)
+  }
+}
+
 // Whether a template can be filled depends only on which parts its facts have.
 data Shape { feeling: Feeling, has_target: Bool, has_matter: Bool }
 
