@@ -82,9 +82,6 @@ fn lineups(present: [Person], size: Size) -> List<List<Person>> {
 
   var found: List<List<Person>> = [[]]
   for filled in 0..size {
-    invariant every lineup in found { lineup.size == filled }
-    invariant has_every_lineup(found, present, filled)
-
     longer = found.flat_map(lineup => present.map(person => lineup + [person]))
     prove every lineup: List<Person> {
       if lineup.size == filled + 1 and every person in lineup { present.has(person) } {
@@ -181,30 +178,22 @@ pub fn Casting.grounds(self, facts: [Fact]) -> List<Fact> {
   claim every fact in result { facts.has(fact) and calls_for(self, fact) }
 
   // A feeling from before dawn never hides one that the reader caused.
-  claim if is_dawn_first(facts) and picks_up_a_choice(self, facts) {
-    any fact in result { fact.cause is not none }
-  }
+  claim if is_dawn_first(facts) and picks_up_a_choice(self, facts) { has_a_cause(result) }
 
   var found = List<Fact>()
   for at, person in @cast {
-    invariant every fact in found { facts.has(fact) and calls_for(self, fact) }
-    invariant if is_dawn_first(facts) and any fact in facts {
-      fact.cause is not none and any i in 0..at {
-        any c in @scene.roles[i] { supports(fact, @cast[i], c, @cast) }
-      }
+    invariant if is_dawn_first(facts) and any done in 0..at {
+      asks_for_a_caused_fact(@scene.roles[done], @cast[done], @cast, facts)
     } {
-      any fact in found { fact.cause is not none }
+      has_a_cause(found)
     }
 
     spec before = found
     for done, condition in @scene.roles[at] {
-      invariant every fact in found { facts.has(fact) and calls_for(self, fact) }
-      invariant if (any fact in before { fact.cause is not none })
-          or (is_dawn_first(facts) and any fact in facts {
-            fact.cause is not none
-              and any c in @scene.roles[at][..done] { supports(fact, person, c, @cast) }
-          }) {
-        any fact in found { fact.cause is not none }
+      invariant if has_a_cause(before) { has_a_cause(found) }
+      invariant if is_dawn_first(facts)
+          and asks_for_a_caused_fact(@scene.roles[at][..done], person, @cast, facts) {
+        has_a_cause(found)
       }
 
       if facts.last_where(fact => supports(fact, person, condition, @cast)) is some(fact) {
@@ -214,4 +203,20 @@ pub fn Casting.grounds(self, facts: [Fact]) -> List<Fact> {
   }
 
   found
+}
+
+spec fn has_a_cause(facts: [Fact]) -> Bool {
+  any fact in facts { fact.cause is not none }
+}
+
+spec fn asks_for_a_caused_fact(
+  conditions: [Condition],
+  person: Person,
+  cast: [Person],
+  facts: [Fact],
+) -> Bool {
+  any fact in facts {
+    fact.cause is not none
+      and any condition in conditions { supports(fact, person, condition, cast) }
+  }
 }

@@ -78,24 +78,7 @@ pub fn lines(day: Story) -> List<Text> {
   claim before narration.recollection(decision) { day.decisions.has(decision) }
   claim before lanterns(roof) { has_met(day, roof) }
 
-  houses = gather(day)
-  visits = houses.flat_map(visit)
-  prove every house in houses {
-    every line in visit(house) { visits.has(line) }
-  }
-
-  prove every house in houses {
-    every decision in house.credits {
-      every line in credit(decision) { visit(house).has(line) }
-    }
-  }
-
-  prove every decision in day.decisions {
-    every line in credit(decision) { visits.has(line) }
-  }
-
-  told = nightfall(day) + visits + farewell(day)
-  told
+  nightfall(day) + visit_all(gather(day)) + farewell(day)
 }
 
 fn nightfall(day: Story) -> List<Text> {
@@ -108,6 +91,22 @@ fn nightfall(day: Story) -> List<Text> {
     """)
 }
 
+fn visit_all(houses: [Household]) -> List<Text> {
+  claim result == houses.flat_map(visit)
+  claim every house in houses {
+    every decision in house.credits {
+      every line in credit(decision) { result.has(line) }
+    }
+  }
+
+  visits = houses.flat_map(visit)
+  prove every house in houses {
+    every line in visit(house) { visits.has(line) }
+  }
+
+  visits
+}
+
 fn visit(house: Household) -> List<Text> {
   claim result
     == paragraph(lanterns(house.roof))
@@ -118,13 +117,7 @@ fn visit(house: Household) -> List<Text> {
     every line in credit(decision) { result.has(line) }
   }
 
-  credits = house.credits.flat_map(credit)
-  prove every decision in house.credits {
-    every line in credit(decision) { credits.has(line) }
-  }
-
-  told = paragraph(lanterns(house.roof)) + credits + news(house.standing) + [""]
-  told
+  paragraph(lanterns(house.roof)) + house.credits.flat_map(credit) + news(house.standing) + [""]
 }
 
 fn credit(decision: Decision) -> List<Text> {

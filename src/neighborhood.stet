@@ -111,7 +111,5 @@ spec fn keeps_to(plans: Map<Person, Roof>, earlier: Map<Person, Roof>) -> Bool {
 proof fn nobody_lives_alone(away: Person?) {
   claim every home: Roof {
     any person in Person.all { person.home == home and away != person }
-  } by {
-    cases home
   }
 }

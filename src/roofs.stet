@@ -85,10 +85,7 @@ pub fn Wind.next(self, kite: Roof, edit rng: random.Rng) -> Wind {
 fn Wind.has_roof_ahead(self, kite: Roof) -> Bool { Roof.all.any(roof => @carries(kite, roof)) }
 
 proof fn has_way_out(wind: Wind, kite: Roof) {
-  claim any eighths in [0, 2, -2] { wind.turned(eighths).has_roof_ahead(kite) } by {
-    cases wind
-    cases kite
-  }
+  claim any eighths in [0, 2, -2] { wind.turned(eighths).has_roof_ahead(kite) }
 }
 
 // Draws the roofs with north at the top, and brackets around the one that has the kite.
