@@ -35,7 +35,7 @@ pub fn expected(seed: Int, answers: [Answer]) -> List<Text> {
   var day = Story(library.all, seed), shown = List<Turn>(), credits = List<Credit>()
   var told = prologue(day.current else panic("a story begins with a scene"))
   while copy day.current is some(turn) {
-    told += scene(turn, shown, credits) + [prompt]
+    told += scene(turn, shown, credits) + [prompt(turn)]
     shown.push(turn)
     answer = answers.get(credits.size) else {
       told.push("The day goes on without you.")
@@ -59,7 +59,11 @@ pub fn expected(seed: Int, answers: [Answer]) -> List<Text> {
 
 data Credit { lead: Person, sentence: Text }
 
-const prompt = "Type 1 or 2. (Or who, map, help or quit.)"
+fn prompt(turn: Turn) -> Text {
+  last = turn.casting.scene.choices.size
+  others = List.filled_by(last - 1, at => "{at + 1}")
+  "Type {others.join(", ")} or {last}. (Or who, map, help or quit.)"
+}
 
 fn prologue(first: Turn) -> List<Text> {
   [
@@ -91,7 +95,8 @@ fn scene(turn: Turn, shown: [Turn], credits: [Credit]) -> List<Text> {
     }
   }
 
-  menu = "1. {script.choices[0].label} 2. {script.choices[1].label}"
+  var menu = ""
+  for at, choice in script.choices { menu += "{at + 1}. {choice.label} " }
   told + [worded(script.passage, turn), worded(menu, turn)]
 }
 
@@ -126,12 +131,12 @@ fn look(aside: Aside, turn: Turn, day: Story, edit told: List<Text>) {
     }
     :help => told.push(asides.help().join(" "))
     :nonsense => {
-      told[told.size - 1] += " {prompt}"
+      told[told.size - 1] += " {prompt(turn)}"
       return
     }
   }
 
-  told.push(prompt)
+  told.push(prompt(turn))
 }
 
 fn flight(turn: Turn, next: Turn?) -> Text {
