@@ -9,6 +9,8 @@ pub fn parse(line: [u8], choice_count: Size) -> Command {
     (result == :choose(picked)) == (line.trim().lower_ascii().parse_digits(10) == picked + 1)
   }
 
+  claim if result is :quit { line.trim().lower_ascii() is "quit" | "q" }
+
   word = line.trim().lower_ascii()
   if word.parse_digits(10) is some(number) and 1 <= number <= choice_count {
     return :choose(number - 1)

@@ -33,6 +33,25 @@ fn ask(turn: Turn, neighborhood: Neighborhood, edit input: io.Reader) -> Size? {
       and commands.parse(line, turn.casting.scene.choices.size) == :choose(picked)
   }
 
+  // A choice is never ignored, and only the reader can cut the day short.
+  claim before io.Reader.read_line(_, _) {
+    every commands.parse(_, _) returned command { command is not :choose(_) }
+  }
+
+  claim if succeeds and result is none {
+    last io.Reader.read_line(_, _) returned none or last commands.parse(_, _) returned :quit
+  }
+
+  claim before commands.parse(typed, count) {
+    last io.Reader.read_line(_, _) returned some(line)
+      and typed == line
+      and count == turn.casting.scene.choices.size
+  }
+
+  claim before io.Reader.read_line(_, _) {
+    commands.parse.calls.size == io.Reader.read_line.calls.size
+  }
+
   // `who` looks at the roof that the scene is on.
   claim before asides.who(roof, people) {
     roof == turn.casting.roof and identical(people, neighborhood)
