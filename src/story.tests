@@ -1,3 +1,4 @@
+import ./casting { castings }
 import ./helpers { scene_for }
 import ./library
 import ./narration
@@ -74,6 +75,31 @@ test "any grudge and any peace end each other, whichever of the two people has t
     expect peace.replaces(other) == (is_grudge or is_renewal)
     expect other.replaces(peace) == (is_grudge or is_renewal)
   }
+}
+
+// Makes one choice in a scene of the real library, as if the kite had come to this cast.
+fn choose(title: Str, cast: [Person], picked: Size, edit facts: List<Fact>) {
+  scene = library.all.first_where(scene => scene.title == title) else panic("no such scene")
+  casting = Casting { scene, roof: :shah, cast }
+  turn = Turn {
+    hour: :noon,
+    from: :desai,
+    wind: :to_east,
+    casting,
+    grounds: casting.grounds(facts),
+  }
+
+  for change in scene.choices[picked].changes { apply(change, turn, 3, edit facts) }
+}
+
+test "two people are cast as at peace once a grudge is put down, but not if it's kept" {
+  is_kept = each(false, true)
+  made_up = Fact { who: :rupa, feeling: :reconciled, toward: :bhavna, about: "the cooker" }
+  var lane = Neighborhood { facts: [wall, made_up], visits: Map.of_pairs([(:mukesh, :shah)]) }
+  choose("The Convert", [:mukesh, :rupa], if is_kept { 1 } else { 0 }, edit lane.facts)
+
+  friendly = castings(scene_for([[:at_peace_with(:other)], []]), :shah, lane)
+  expect friendly.any(option => option.cast == [:mukesh, :nilesh]) == not is_kept
 }
 
 // Whether a template can be filled depends only on which parts its facts have.
