@@ -141,6 +141,8 @@ pub data Fact {
   about: Text = "",
   cause: Size? = none,  // The number of the reader's decision that brought it about, from 0.
 }
+  // Casting finds a grudge by whom it's against, so one against nobody would be overlooked.
+  where feeling.kind is not :grudge or toward is not none
 
 pub fn Fact.involves(self, person: Person) -> Bool { @who == person or @toward == person }
 

@@ -41,7 +41,8 @@ pub data Scene {
 }
   where 1 <= roles.size <= 3,
     choices.size >= 2,
-    choices.all(choice => choice.changes.all(change => change.fits_cast(roles.size)))
+    choices.all(choice => choice.changes.all(change => change.fits_cast(roles.size))),
+    choices.all(choice => choice.changes.all(change => change.aims_any_grudge()))
 
 // Whether a cast of this size has every role that the change names.
 pub fn Change.fits_cast(self, size: Size) -> Bool {
@@ -49,6 +50,14 @@ pub fn Change.fits_cast(self, size: Size) -> Bool {
     :ends(role, _) | :gains(role, _) => Int(role) < size
     :gains_for(role, _, target) | :gains_about(role, _, target, _) =>
       Int(role) < size and Int(target) < size
+  }
+}
+
+// Whether a grudge that the change brings about is sure to be against somebody.
+pub fn Change.aims_any_grudge(self) -> Bool {
+  match self {
+    :gains(_, feeling) => feeling.kind is not :grudge
+    :ends(_, _) | :gains_for(_, _, _) | :gains_about(_, _, _, _) => true
   }
 }
 
