@@ -28,6 +28,8 @@
 - The wind turns by at most a quarter turn in an hour.
 - A scene that follows from a decision recalls it, in parentheses.
 - A new grudge ends a friendship or a truce between the same two people, and the reverse.
+- Two people aren't cast as at peace while either has a grudge against the other, including one that
+  I chose to keep.
 - The epilogue tells each decision under the household of the person who made it, with households in
   the order that they were met. It adds how the day has left each one, or if nothing there has
   changed, one thing that's as it was.

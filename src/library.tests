@@ -23,10 +23,10 @@ test "there's a scene that anyone can play alone" {
   expect all.any(scene => scene.roles.size == 1 and scene.roles[0].is_empty())
 }
 
-test "a choice only ends a feeling that its role was cast for" {
+test "a choice only ends or turns a feeling that its role was cast for" {
   for scene in all {
     for change in scene.choices.flat_map(choice => choice.changes) {
-      :ends(role, feeling) = change else continue
+      :ends(role, feeling) | :turns(role, feeling, _) = change else continue
       expect scene.roles[Int(role)].any(condition => {
         condition is :has(wanted) | :has_for(wanted, _) and wanted == feeling
       })

@@ -20,7 +20,8 @@ pub type Condition =
 // What a choice does to the neighborhood. Unless it names a matter of its own, a new feeling is
 // about the scene's matter, which comes from the first feeling in its conditions that has one.
 pub type Change =
-  | ends(Role, Feeling)  // The feeling that met this role's condition.
+  | ends(Role, Feeling)            // The feeling that met this role's condition.
+  | turns(Role, Feeling, Feeling)  // That feeling becomes another, with the same target and matter.
   | gains(Role, Feeling)
   | gains_for(Role, Feeling, Role)
   | gains_about(Role, Feeling, Role, Text)
@@ -47,7 +48,7 @@ pub data Scene {
 // Whether a cast of this size has every role that the change names.
 pub fn Change.fits_cast(self, size: Size) -> Bool {
   match self {
-    :ends(role, _) | :gains(role, _) => Int(role) < size
+    :ends(role, _) | :turns(role, _, _) | :gains(role, _) => Int(role) < size
     :gains_for(role, _, target) | :gains_about(role, _, target, _) =>
       Int(role) < size and Int(target) < size
   }
@@ -56,6 +57,7 @@ pub fn Change.fits_cast(self, size: Size) -> Bool {
 // Whether a grudge that the change brings about is sure to be against somebody.
 pub fn Change.aims_any_grudge(self) -> Bool {
   match self {
+    :turns(_, former, feeling) => feeling.kind is not :grudge or former.kind is :grudge
     :gains(_, feeling) => feeling.kind is not :grudge
     :ends(_, _) | :gains_for(_, _, _) | :gains_about(_, _, _, _) => true
   }

@@ -208,6 +208,7 @@ proof fn has_a_scene(library: Library, roofs: [Roof], neighborhood: Neighborhood
 }
 
 fn apply(change: Change, turn: Turn, cause: Size, edit facts: List<Fact>) {
+  require change.fits_cast(turn.casting.cast.size), change.aims_any_grudge()
   claim if is_dawn_first(old facts) { is_dawn_first(facts) }
 
   // Each new feeling is put down to this decision, so that a later scene can pick it up.
@@ -218,6 +219,15 @@ fn apply(change: Change, turn: Turn, cause: Size, edit facts: List<Fact>) {
     :ends(role, feeling) => facts.retain(fact => {
       not (fact.who == turn.player(role) and fact.feeling == feeling and turn.grounds.has(fact))
     })
+    :turns(role, former, feeling) => {
+      who = turn.player(role)
+      if turn.grounds.first_where(fact => fact.who == who and fact.feeling == former)
+          is some(held) {
+        facts.retain(fact => fact != held)
+        prove if is_dawn_first(old facts) { is_dawn_first(facts) }
+        stir_up(edit facts, Fact { ..held, feeling, cause })
+      }
+    }
     :gains(role, feeling) => {
       stir_up(edit facts, Fact { who: turn.player(role), feeling, about: turn.matter(), cause })
     }
@@ -237,6 +247,14 @@ spec fn has_happened(change: Change, turn: Turn, cause: Size, facts: [Fact]) -> 
   match change {
     :ends(role, feeling) => every fact in turn.grounds {
       if cast.get(Int(role)) == fact.who and fact.feeling == feeling { not facts.has(fact) }
+    }
+    :turns(role, former, feeling) => {
+      ground =
+        turn.grounds.first_where(fact => cast.get(Int(role)) == fact.who and fact.feeling == former)
+      if ground is some(held) {
+        (former == feeling or not facts.has(held))
+          and has_gained(facts, held.who, feeling, held.toward, cause)
+      }
     }
     :gains(role, feeling) => has_gained(facts, cast.get(Int(role)), feeling, none, cause)
     :gains_for(role, feeling, target) | :gains_about(role, feeling, target, _) =>

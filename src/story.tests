@@ -49,6 +49,11 @@ test "a new feeling remembers its matter and the decision behind it" {
     == [jar, Fact { ..wall, about: "his joke", cause: 3 }]
 }
 
+test "a feeling that turns into another keeps its target and its matter" {
+  expect after(:turns(:lead, :resents, :unrepentant))
+    == [jar, Fact { ..wall, feeling: :unrepentant, cause: 3 }]
+}
+
 test "only the choice that was picked takes effect" (seed: Int) {
   var scene = scene_for([[]])
   scene.choices[0].changes = [:gains(:lead, :in_debt)]
@@ -109,13 +114,16 @@ fn shape_of(fact: Fact) -> Shape {
   Shape { feeling: fact.feeling, has_target: fact.toward is not none, has_matter: fact.about != "" }
 }
 
-// Every way to ground the scene in these facts, whoever has them.
+const stand_ins: List<Person> = [:sana, :kanu, :rupa]
+
+// Every way to ground the scene in these facts, each lent to the stand-in whose role calls for it.
 fn groundings(scene: Scene, facts: [Fact]) -> List<List<Fact>> {
   var ways: List<List<Fact>> = [[]]
-  for condition in scene.roles.flat_map(conditions => conditions) {
-    if condition is :has(feeling) | :has_for(feeling, _) {
+  for at, conditions in scene.roles {
+    for condition in conditions {
+      :has(feeling) | :has_for(feeling, _) = condition else continue
       matching = facts.filter(fact => fact.feeling == feeling)
-      ways = ways.flat_map(way => matching.map(fact => way + [fact]))
+      ways = ways.flat_map(way => matching.map(fact => way + [Fact { ..fact, who: stand_ins[at] }]))
     }
   }
 
@@ -124,7 +132,7 @@ fn groundings(scene: Scene, facts: [Fact]) -> List<List<Fact>> {
 
 // Tells the scene and each of its choices, and returns the facts that they can bring about.
 fn tell_every_way(scene: Scene, grounds: [Fact]) -> List<Fact> {
-  cast = [Person.sana, :kanu, :rupa].first_items(scene.roles.size)
+  cast = stand_ins.first_items(scene.roles.size)
   casting = Casting { scene, roof: :shah, cast }
   turn = Turn { hour: :noon, from: :desai, wind: :to_east, casting, grounds }
   var told = narration.scene(turn, []), brought = List<Fact>()

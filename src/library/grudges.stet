@@ -201,7 +201,7 @@ const the_convert = Scene {
         of sugarcane in it.
         """,
       memory: "told <other> that you would be keeping your grudge, thank you",
-      changes: [:ends(:lead, :resents), :gains(:lead, :unrepentant)],
+      changes: [:turns(:lead, :resents, :unrepentant)],
     },
   ],
 }
