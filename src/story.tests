@@ -107,6 +107,15 @@ test "two people are cast as at peace once a grudge is put down, but not if it's
   expect friendly.any(option => option.cast == [:mukesh, :nilesh]) == not is_kept
 }
 
+test "children who make up over the pickle jar can look each other in the eye" {
+  var facts = List<Fact>()
+  choose("The Pickle Jar", [:tuli, :chintu, :rupa], 1, edit facts)
+  choose("Ground Glass", [:chintu, :tuli], 0, edit facts)
+  choose("The Other Half", [:tuli, :chintu], 0, edit facts)
+  expect facts.map(narration.state_of)
+    == ["Tuli and Chintu are sharing a reel, and telling the tale of the pickle jar as a joke."]
+}
+
 // Whether a template can be filled depends only on which parts its facts have.
 data Shape { feeling: Feeling, has_target: Bool, has_matter: Bool }
 
