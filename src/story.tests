@@ -116,6 +116,46 @@ test "children who make up over the pickle jar can look each other in the eye" {
     == ["Tuli and Chintu are sharing a reel, and telling the tale of the pickle jar as a joke."]
 }
 
+// The feelings whose summaries can be true of two people who are close. Read a new one's summary
+// beside those of `friends` and `reconciled` before you add it here.
+const fit_for_friends: List<Feeling> = [
+  :grateful,
+  :sweet_on,
+  :friends,
+  :disarmed,
+  :civil,
+  :reconciled,
+  :asked,
+  :written_to,
+  :courting,
+  :defiant,
+  :patient,
+  :torn,
+  :held_back,
+  :spoken_for,
+  :teaching,
+  :asked_for_money,
+  :confiding,
+  :sacrificing,
+  :tempted,
+  :partners,
+  :charmed,
+  :entrusted,
+]
+
+test "two people are never told to be close beside a feeling that says otherwise" {
+  (who, toward) = each((Person.mukesh, Person.nilesh), (Person.nilesh, Person.mukesh))
+  close = Fact { who, feeling: each(:friends, :reconciled), toward }
+  other = Fact { ..wall, feeling: each(Feeling.all.filter(feeling => feeling.kind is not :hope)) }
+  (older, fresh) = each((close, other), (other, close))
+
+  var facts: List<Fact> = [older]
+  stir_up(edit facts, fresh)
+  is_renewal = close.who == other.who and close.feeling == other.feeling
+  can_both_be_true = fit_for_friends.has(other.feeling) and not is_renewal
+  expect facts == if can_both_be_true { [older, fresh] } else { [fresh] }
+}
+
 // Whether a template can be filled depends only on which parts its facts have.
 data Shape { feeling: Feeling, has_target: Bool, has_matter: Bool }
 
