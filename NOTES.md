@@ -27,7 +27,8 @@
   decision has touched. Whoever is flying the kite stays put, and no roof is ever left empty.
 - The wind turns by at most a quarter turn in an hour.
 - A scene that follows from a decision recalls it, in parentheses.
-- A new grudge ends a friendship or a truce between the same two people, and the reverse.
+- A new grudge ends a friendship or a truce between the same two people, and the reverse. Making
+  up or making friends also ends guilt between them, but a mere truce doesn't.
 - Two people aren't cast as at peace while either has a grudge against the other, including one that
   I chose to keep.
 - The epilogue tells each decision under the household of the person who made it, with households in

@@ -153,8 +153,8 @@ pub spec fn is_dawn_first(facts: [Fact]) -> Bool {
   }
 }
 
-// A feeling that comes up again replaces the older one. Between two people, so does a grudge
-// replace a peace, and a peace a grudge, whichever of them had it.
+// A feeling that comes up again replaces the older one. Between two people, so does a trouble
+// replace a peace that it breaks, and that peace the trouble, whichever of them had it.
 pub fn Fact.replaces(self, older: Fact) -> Bool {
   if @who == older.who and @feeling == older.feeling and @toward == older.toward { return true }
 
@@ -162,8 +162,12 @@ pub fn Fact.replaces(self, older: Fact) -> Bool {
   is_same_pair and (breaks(@feeling, older.feeling) or breaks(older.feeling, @feeling))
 }
 
-fn breaks(grudge: Feeling, peace: Feeling) -> Bool {
-  grudge.kind is :grudge and peace is :friends | :civil | :reconciled
+fn breaks(trouble: Feeling, peace: Feeling) -> Bool {
+  match peace {
+    :friends | :reconciled => trouble.kind is :grudge or trouble is :guilty
+    :civil => trouble.kind is :grudge  // People can nod to each other with a bad conscience.
+    else => false
+  }
 }
 
 fn between(who: Person, feeling: Feeling, toward: Person, about: Str = "") -> Fact {

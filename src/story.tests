@@ -76,9 +76,11 @@ test "any grudge and any peace end each other, whichever of the two people has t
   for feeling in Feeling.all {
     other = Fact { ..wall, feeling }
     is_grudge = feeling is :resents | :shamed | :feuding | :unrepentant | :forbidden
+    is_guilt_between_friends = feeling is :guilty and peace.feeling is not :civil
     is_renewal = who == wall.who and feeling == peace.feeling
-    expect peace.replaces(other) == (is_grudge or is_renewal)
-    expect other.replaces(peace) == (is_grudge or is_renewal)
+    should_replace = is_grudge or is_guilt_between_friends or is_renewal
+    expect peace.replaces(other) == should_replace
+    expect other.replaces(peace) == should_replace
   }
 }
 
