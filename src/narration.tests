@@ -32,6 +32,11 @@ test "a scene that follows from two decisions recalls the later one" {
   expect told.contains("(At noon, as Kanukaka, you waited.)") and told.count("(At") == 1
 }
 
+test "a child who has never cut a kite doesn't win fights at ten o'clock" {
+  decision = Decision { turn: Turn { ..turn_with([:sana]), hour: :ten }, picked: 0 }
+  expect not joined(aftermath(decision, none)).contains("wins two fights")
+}
+
 test "the reader is told of the wind that carries the kite, and of both roofs" {
   decision = Decision { turn: turn_with([:rupa]), picked: 0 }
   var next = Turn { ..turn_with([:kanu]), from: :shah, wind: :to_southeast }
