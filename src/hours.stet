@@ -40,7 +40,7 @@ pub table catching(hour: Hour) -> Str {
 // How the hour's lead loses it again.
 pub table cutting(hour: Hour) -> Str {
   :nine   => "A red kite drops on it like a hawk. \"Kaipo chhe!\" someone howls: it's cut!"
-  :ten    => "It wins two fights, gets ideas, and loses the third. \"Kaipo chhe!\""
+  :ten    => "It dodges two fights, gets ideas, and loses the third. \"Kaipo chhe!\""
   :eleven => "You never see who does it. The string just goes light in your hand."
   :noon   => "A black kite comes out of the sun, and a far roof bangs its steel plates for joy."
   :one    => "You look down for one bite of jalebi. One bite is all it takes."
