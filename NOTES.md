@@ -29,6 +29,7 @@
 - A scene that follows from a decision recalls it, in parentheses.
 - A new grudge ends a friendship or a truce between the same two people, and the reverse. Making
   up or making friends also ends guilt between them, but a mere truce doesn't.
+- A second grudge or favor of the same kind, toward the same person, takes the place of the first.
 - Two people aren't cast as at peace while either has a grudge against the other, including one that
   I chose to keep.
 - The epilogue tells each decision under the household of the person who made it, with households in

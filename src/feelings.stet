@@ -158,7 +158,9 @@ pub spec fn is_dawn_first(facts: [Fact]) -> Bool {
 pub fn Fact.replaces(self, older: Fact) -> Bool {
   if @who == older.who and @feeling == older.feeling and @toward == older.toward { return true }
 
-  is_same_pair = @toward is some(other) and older.involves(@who) and older.involves(other)
+  other = @toward else return false
+  is_same_pair =
+    (older.who == @who and older.toward == other) or (older.who == other and older.toward == @who)
   is_same_pair and (breaks(@feeling, older.feeling) or breaks(older.feeling, @feeling))
 }
 

@@ -137,11 +137,16 @@ pub fn Story.decide(edit self, picked: Size) {
   claim old @current is some(turn)
     and apply.calls.size == turn.casting.scene.choices[picked].changes.size
 
+  // What doesn't concern anyone in the scene is left as it was.
+  claim old @current is some(turn)
+    and spares_others(turn, old @neighborhood.facts, @neighborhood.facts)
+
   turn = @current.take() else panic("decide requires a current scene")
   for done, change in turn.casting.scene.choices[picked].changes {
     invariant apply.calls.size == done
     invariant are_caused_within(@neighborhood.facts, @decisions.size + 1)
     invariant is_dawn_first(@neighborhood.facts)
+    invariant spares_others(turn, old @neighborhood.facts, @neighborhood.facts)
 
     apply(change, turn, @decisions.size, edit @neighborhood.facts)
   }
@@ -151,6 +156,12 @@ pub fn Story.decide(edit self, picked: Size) {
   played = @decisions.map(decision => decision.turn.casting)
   @current =
     fly(@library, hour, turn.casting.roof, turn.wind, played, edit @neighborhood, edit @rng)
+}
+
+spec fn spares_others(turn: Turn, before: [Fact], after: [Fact]) -> Bool {
+  every fact in before {
+    after.has(fact) or any person in turn.casting.cast { fact.involves(person) }
+  }
 }
 
 // Every scene that the reader has been shown, including one that they haven't answered.
@@ -215,6 +226,16 @@ fn apply(change: Change, turn: Turn, cause: Size, edit facts: List<Fact>) {
   claim every fact in facts { (old facts).has(fact) or fact.cause == cause }
   claim has_happened(change, turn, cause, facts)
 
+  // No feeling is lost unless the change names it, or a new one takes its place.
+  claim every fact in old facts {
+    facts.has(fact)
+      or is_named(fact, change, turn)
+      or (change is not :ends(_, _)
+        and facts.last() is some(fresh)
+        and fresh.cause == cause
+        and may_displace(fresh, fact))
+  }
+
   match change {
     :ends(role, feeling) => facts.retain(fact => {
       not (fact.who == turn.player(role) and fact.feeling == feeling and turn.grounds.has(fact))
@@ -240,6 +261,22 @@ fn apply(change: Change, turn: Turn, cause: Size, edit facts: List<Fact>) {
       stir_up(edit facts, Fact { who, feeling, toward, about: turn.tell(matter), cause })
     }
   }
+}
+
+// Whether this is the feeling that the change ends, or turns into another.
+spec fn is_named(fact: Fact, change: Change, turn: Turn) -> Bool {
+  change is :ends(role, feeling) | :turns(role, feeling, _)
+    and turn.casting.cast.get(Int(role)) == fact.who
+    and fact.feeling == feeling
+    and turn.grounds.has(fact)
+}
+
+// It's the same person's same feeling again, or both feelings are between the same two people.
+spec fn may_displace(fresh: Fact, older: Fact) -> Bool {
+  (older.who == fresh.who
+      and older.toward == fresh.toward
+      and (older.feeling == fresh.feeling or fresh.toward is not none))
+    or (older.toward == fresh.who and fresh.toward == older.who)
 }
 
 spec fn has_happened(change: Change, turn: Turn, cause: Size, facts: [Fact]) -> Bool {
