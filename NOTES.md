@@ -8,6 +8,19 @@
   continue one, on any roof downwind, then such a scene plays.
 - **Which households has the reader "met"?** Those of everyone who had a role in a scene that was
   shown, even if they were visiting another roof.
+- **Should a feeling that two people share be told of both?** It's told only of the one who holds
+  it, in `who` and at dusk. So when a suitor gets a yes, the suitor's own house doesn't mention it.
+  It could be told under both houses.
+- **Should a day that breaks off still reach dusk?** If reading the input fails, or on Ctrl-C, there
+  is no epilogue, and the seed is never shown. It could be shown at the start.
+- **May a scene play twice, to continue a choice?** Not here, so a second grudge can go unanswered
+  once the scenes for grudges are used up.
+- **How far must a scene's color agree with the rest of the day?** Casting checks only a role's
+  conditions. So a widow who first flies a kite in His Reel may have "always been a puller" in Pull
+  or Slack, or have flown the yellow kite already. The scenes could be reworded, or cast more
+  narrowly.
+- **Does a new grudge end the first thaw of an old quarrel?** Not here: only a truce, making up or
+  a friendship. So The Other Half can still play, and settles both quarrels.
 
 ## Rules that must always hold
 1. Nobody plays two roles in a scene, and everyone in it is on that roof and fits their role.
@@ -33,8 +46,8 @@
 - Two people aren't cast as at peace while either has a grudge against the other, including one that
   I chose to keep.
 - The epilogue tells each decision under the household of the person who made it, with households in
-  the order that they were met. It adds how the day has left each one, or if nothing there has
-  changed, one thing that's as it was.
+  the order that they were met. It adds the feelings that the day has left in each one, or if there
+  are no new ones, one that it has had since dawn. A feeling that has ended isn't mentioned.
 - A scene that was shown but not answered counts as met, and credits nothing.
 - A line that isn't a choice or a command decides nothing, and the question is asked again. Commands
   ignore case, and can be shortened to their first letter.
