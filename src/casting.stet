@@ -191,6 +191,7 @@ pub fn Casting.grounds(self, facts: [Fact]) -> List<Fact> {
     spec before = found
     for done, condition in @scene.roles[at] {
       invariant if has_a_cause(before) { has_a_cause(found) }
+
       // The newest fact that meets a condition has a cause if any of them does.
       invariant if is_dawn_first(facts)
           and asks_for_a_caused_fact(@scene.roles[at][..done], person, @cast, facts) {
