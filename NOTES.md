@@ -1,26 +1,11 @@
 # Notes
 
 ## Open questions about the spec
-- **How far off the wind is still "downwind"?** Here, 45 degrees to either side.
-- **What happens at the edge of the neighborhood?** The wind turns, and the reader is told so, before
-  the string is cut. The kite never leaves before dusk.
-- **How strongly are earlier choices favored?** Completely. If a scene that hasn't played today can
-  continue one, on any roof downwind, then such a scene plays.
-- **Which households has the reader "met"?** Those of everyone who had a role in a scene that was
-  shown, even if they were visiting another roof.
 - **Should a feeling that two people share be told of both?** It's told only of the one who holds
   it, in `who` and at dusk. So when a suitor gets a yes, the suitor's own house doesn't mention it.
   It could be told under both houses.
 - **Should a day that breaks off still reach dusk?** If reading the input fails, or on Ctrl-C, there
   is no epilogue, and the seed is never shown. It could be shown at the start.
-- **May a scene play twice, to continue a choice?** Not here, so a second grudge can go unanswered
-  once the scenes for grudges are used up.
-- **How far must a scene's color agree with the rest of the day?** Casting checks only a role's
-  conditions. So a widow who first flies a kite in His Reel may have "always been a puller" in Pull
-  or Slack, or have flown the yellow kite already. The scenes could be reworded, or cast more
-  narrowly.
-- **Does a new grudge end the first thaw of an old quarrel?** Not here: only a truce, making up or
-  a friendship. So The Other Half can still play, and settles both quarrels.
 
 ## Rules that must always hold
 1. Nobody plays two roles in a scene, and everyone in it is on that roof and fits their role.
@@ -33,6 +18,14 @@
 7. The story never gets stuck before dusk.
 
 ## Other rules that a reader would notice
+- "Downwind" is up to 45 degrees to either side of the wind. At the edge of the neighborhood the
+  wind turns, and the reader is told so before the string is cut. The kite never leaves before dusk.
+- Earlier choices are favored completely: if a scene that hasn't played today can continue one, on
+  any roof downwind, then such a scene plays. No scene plays twice to continue one, so a second
+  grudge can go unanswered.
+- The reader has met the household of everyone with a role in a scene that was shown, even if they
+  were visiting another roof.
+- Casting checks only a role's conditions. Prose that clashes with the rest of the day gets reworded.
 - When no earlier choice can be continued, a scene about the troubles of someone already met comes
   first. Among equals, the kite goes to someone who hasn't had it, and then chance decides.
 - A scene is only repeated in a day if nothing else can be cast.
@@ -42,6 +35,8 @@
 - A scene that follows from a decision recalls it, in parentheses.
 - A new grudge ends a friendship or a truce between the same two people, and the reverse. Making
   up or making friends also ends guilt between them, but a mere truce doesn't.
+- A new grudge doesn't end the first thaw of an old quarrel, so The Other Half can still play, and
+  settles both quarrels.
 - A second grudge or favor of the same kind, toward the same person, takes the place of the first.
 - Two people aren't cast as at peace while either has a grudge against the other, including one that
   I chose to keep.
