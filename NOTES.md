@@ -16,6 +16,7 @@
 5. The epilogue mentions each of my decisions once, and none that I didn't make.
 6. The epilogue visits every household that I met, and no other.
 7. The story never gets stuck before dusk.
+8. A seed and a list of answers give the same flights, scenes, casts and decisions as they did before.
 
 ## Other rules that a reader would notice
 - "Downwind" is up to 45 degrees to either side of the wind. At the edge of the neighborhood the

@@ -1,4 +1,6 @@
+import codec
 import random
+import sha256
 import ./casting { castings }
 import ./epilogue
 import ./narration
@@ -148,4 +150,26 @@ test "on any day, a chance to continue a choice is taken, on whichever roof down
       }
     }
   }
+}
+
+// Each flight, scene, cast and decision of a day with random choices.
+fn course_of(seed: Int) -> Text {
+  var course = ""
+  for decision in told_day(all, seed).decisions {
+    (turn, casting) = (decision.turn, decision.turn.casting)
+    course += "{turn.from} {turn.wind} {casting.roof} "
+    course += "{casting.scene.title} {casting.cast} {decision.picked}\n"
+  }
+
+  course
+}
+
+// Readers write their seeds down. The digest only has to change with a scene's title, roles or
+// changes, or with how scenes are picked, and never with the telling.
+test "a seed and its answers keep giving the same flights, scenes, casts and decisions" {
+  set_time_limit(120s)
+  var courses = ""
+  for seed in -100..100 { courses += course_of(seed) }
+  expect codec.hex(sha256.sha256(courses))
+    == "f36c8de52b2b19a950f7c79e9d6525df7ec3162f987f379ccc7df5b20576ca69"
 }
