@@ -1,3 +1,7 @@
+import ./feelings { Feeling }
+import ./helpers { pairs_with }
+import ./transcript
+
 test "who lists the people on the roof now, with their feelings" {
   var neighborhood = Neighborhood.at_dawn()
   neighborhood.visits[:kanu] = :shah
@@ -12,4 +16,11 @@ test "who lists the people on the roof now, with their feelings" {
     "          kite.",
     "",
   ]
+}
+
+test "who matches the model, for any feeling, whoever holds it and wherever they are" {
+  for facts in pairs_with(each(Feeling.all)) {
+    told = transcript.blocks(who(:shah, Neighborhood { facts, visits: Map() }).join("\n"))
+    expect told[1] == transcript.minds([:nilesh, :rupa, :tirth], facts)
+  }
 }

@@ -1,5 +1,5 @@
 // Dusk: the lanterns rise, and the story gathers up the households that the reader met.
-import ./feelings { Fact }
+import ./feelings { Fact, Feeling }
 import ./narration
 import ./people { Person }
 import ./prose { listed, paragraph, paragraphs }
@@ -13,6 +13,28 @@ spec fn has_met(day: Story, roof: Roof) -> Bool {
   (any decision in day.decisions {
     any person in decision.turn.casting.cast { person.home == roof }
   }) or (day.current is some(turn) and any person in turn.casting.cast { person.home == roof })
+}
+
+spec fn is_shared(feeling: Feeling) -> Bool {
+  feeling is :friends | :feuding | :civil | :reconciled | :courting | :patient | :partners
+}
+
+// Each new shared feeling toward someone of this house is told there, from one side or the other,
+// unless they have held it since dawn.
+spec fn tells_every_share(roof: Roof, told: [Fact], facts: [Fact]) -> Bool {
+  every fact in facts {
+    if fact.cause is not none
+        and is_shared(fact.feeling)
+        and fact.toward is some(other)
+        and other.home == roof {
+      told.has(fact) or any own in facts {
+        own.who == other
+          and own.feeling == fact.feeling
+          and own.toward == fact.who
+          and (own.cause is none or told.has(own))
+      }
+    }
+  }
 }
 
 fn gather(day: Story) -> List<Household> {
@@ -37,6 +59,19 @@ fn gather(day: Story) -> List<Household> {
 
   claim every roof: Roof {
     (any house in result { house.roof == roof }) == has_met(day, roof)
+  }
+
+  // No house is told as unchanged when it isn't, and no feeling that has ended is told.
+  spec facts = day.neighborhood.facts
+  claim every house in result {
+    every fact in facts {
+      if fact.cause is not none and fact.who.home == house.roof { house.standing.has(fact) }
+    }
+  }
+
+  claim every house in result { tells_every_share(house.roof, house.standing, facts) }
+  claim every house in result {
+    every fact in house.standing { facts.has(fact) }
   }
 
   homes = homes_met(day)

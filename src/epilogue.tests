@@ -1,4 +1,7 @@
+import ./feelings { Feeling }
+import ./helpers { pairs_with }
 import ./library
+import ./transcript
 
 fn day_after(seed: Int, picks: [Size]) -> Story {
   var day = Story(library.all, seed)
@@ -20,6 +23,13 @@ test "a house shows what the day changed, or else one thing that it didn't" {
   expect standing(:soni, [old_grudge, debt]) == [old_grudge]
   expect standing(:soni, [old_grudge, debt, new_grudge]) == [new_grudge]
   expect standing(:das, [old_grudge, debt, new_grudge]).is_empty()
+}
+
+test "a house's news matches the model, for any feeling, whoever holds it and since when" {
+  roof = each(Roof.shah, Roof.desai)
+  for facts in pairs_with(each(Feeling.all)) {
+    expect news(standing(roof, facts)).join(" ") == transcript.tidings(roof, facts)
+  }
 }
 
 test "each house's lanterns name the family" {

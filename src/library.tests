@@ -36,6 +36,22 @@ test "a choice only ends or turns a feeling that its role was cast for" {
   }
 }
 
+// Dusk visits only the houses of a scene's cast, so it couldn't tell anyone else's share.
+test "a choice only brings about a shared feeling between two people in its scene" {
+  for change in all.flat_map(scene => scene.choices).flat_map(choice => choice.changes) {
+    (feeling, is_within_cast) = match change {
+      :ends(_, _) => continue
+      :turns(_, _, gained) | :gains(_, gained) => (gained, false)
+      :gains_for(role, gained, target) | :gains_about(role, gained, target, _) =>
+        (gained, role != target)
+    }
+
+    if feeling is :friends | :feuding | :civil | :reconciled | :courting | :patient | :partners {
+      expect is_within_cast
+    }
+  }
+}
+
 // Plays a whole day with random choices. Telling it fills each template, which panics on a bad
 // slot.
 fn told_day(scenes: [Scene], seed: Int) -> Story {

@@ -118,9 +118,8 @@ fn look(aside: Aside, turn: Turn, day: Story, edit told: List<Text>) {
     :who => {
       present =
         Person.all.filter(person => (day.neighborhood.visits.get(person) else person.home) == roof)
-      facts = present.flat_map(person => day.neighborhood.facts.filter(fact => fact.who == person))
       told.push("On the {roof.family} roof: {names(present)}.")
-      told.push(facts.map(fact => "{fact.feeling.kind}: {summary(fact)}").join(" "))
+      told.push(minds(present, day.neighborhood.facts))
     }
     :map => {
       told.push(roofs.map_lines(roof).join(" "))
@@ -137,6 +136,21 @@ fn look(aside: Aside, turn: Turn, day: Story, edit told: List<Text>) {
   }
 
   told.push(prompt(turn))
+}
+
+// What `who` says that these people have on their minds.
+pub fn minds(present: [Person], facts: [Fact]) -> Text {
+  var entries = List<Text>()
+  for person in present {
+    for fact in facts {
+      if fact.who == person { entries.push("{fact.feeling.kind}: {summary(fact)}") }
+      if fact.toward == person and second_sentence(fact, facts) is some(sentence) {
+        entries.push("{fact.feeling.kind}: {sentence}")
+      }
+    }
+  }
+
+  entries.join(" ")
 }
 
 fn flight(turn: Turn, next: Turn?) -> Text {
@@ -171,23 +185,51 @@ fn dusk(shown: [Turn], credits: [Credit], facts: [Fact]) -> List<Text> {
 }
 
 fn household(home: Roof, credits: [Credit], facts: [Fact]) -> Text {
-  var text = "{epilogue.lanterns(home)}", is_changed = false
+  var text = "{epilogue.lanterns(home)}"
   for credit in credits {
     if credit.lead.home == home { text += " * {credit.sentence}" }
   }
 
+  "{text} {tidings(home, facts)}"
+}
+
+// What dusk says of the feelings in a house.
+pub fn tidings(home: Roof, facts: [Fact]) -> Text {
+  var sentences = List<Text>()
   for fact in facts {
-    if fact.who.home == home and fact.cause is not none {
-      text += " {summary(fact)}"
-      is_changed = true
+    if fact.cause is none { continue }
+    if fact.who.home == home {
+      sentences.push(summary(fact))
+    } else if fact.toward?.home == home and second_sentence(fact, facts) is some(sentence) {
+      sentences.push(sentence)
     }
   }
 
-  if not is_changed and facts.first_where(fact => fact.who.home == home) is some(fact) {
-    text += " {summary(fact)}"
+  if sentences.is_empty() and facts.first_where(fact => fact.who.home == home) is some(fact) {
+    sentences.push(summary(fact))
   }
 
-  text
+  sentences.join(" ")
+}
+
+// What's told of the person whom a feeling is toward, if anything.
+fn second_sentence(fact: Fact, facts: [Fact]) -> Text? {
+  other = try fact.toward
+  for own in facts {
+    if (own.who, own.feeling, own.toward) == (other, fact.feeling, some(fact.who)) { return none }
+  }
+
+  (x, y) = (other.called, fact.who.called)
+  match fact.feeling {
+    :friends => "{x} keeps a place on the parapet for {y}."
+    :feuding => "{x} is not speaking to {y}, at some length."
+    :civil => "{x} has a truce with {y}, and is careful not to lean on it."
+    :reconciled => "{x} has made it up with {y}, and wonders what took so long."
+    :courting => "{x} has had a yes from {y}, and is no use to anybody."
+    :patient => "{x} has made a bargain with {y}, and hopes that a year is a long time."
+    :partners => "{x} has a partner, {y}, and is already ordering things."
+    else => none
+  }
 }
 
 fn summary(fact: Fact) -> Text {
