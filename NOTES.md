@@ -1,9 +1,6 @@
 # Notes
 
 ## Open questions about the spec
-- **Should a feeling that two people share be told of both?** It's told only of the one who holds
-  it, in `who` and at dusk. So when a suitor gets a yes, the suitor's own house doesn't mention it.
-  It could be told under both houses.
 - **Should a day that breaks off still reach dusk?** If reading the input fails, or on Ctrl-C, there
   is no epilogue, and the seed is never shown. It could be shown at the start.
 
@@ -17,6 +14,7 @@
 6. The epilogue visits every household that I met, and no other.
 7. The story never gets stuck before dusk.
 8. A seed and a list of answers give the same flights, scenes, casts and decisions as they did before.
+9. Dusk tells a new shared feeling under each person's house, unless that person already held it.
 
 ## Other rules that a reader would notice
 - "Downwind" is up to 45 degrees to either side of the wind. At the edge of the neighborhood the
@@ -43,7 +41,13 @@
   I chose to keep.
 - The epilogue tells each decision under the household of the person who made it, with households in
   the order that they were met. It adds the feelings that the day has left in each one, or if there
-  are no new ones, one that it has had since dawn. A feeling that has ended isn't mentioned.
+  are no new ones, one that someone there has held since dawn. A feeling that has ended isn't
+  mentioned.
+- Seven feelings are shared: friends, feuding, civil, reconciled, courting, patient and partners.
+  The other person gets a sentence of their own, unless they hold that same feeling toward the holder.
+  `who` lists it under them, with its kind, wherever the holder is and however old it is. At dusk
+  it's news of their house if a decision brought it about, and the holder lives in another house.
+- Each person's or house's sentences come oldest first, whichever side they tell.
 - A scene that was shown but not answered counts as met, and credits nothing.
 - A line that isn't a choice or a command decides nothing, and the question is asked again. Commands
   ignore case, and can be shortened to their first letter.

@@ -5,14 +5,21 @@ import ./prose { listed, paragraph, paragraphs }
 import ./roofs { Roof }
 import ./story { Turn }
 
-// Everyone on the roof, and the ties, hopes and grudges that each of them has.
+// Everyone on the roof, and the ties, hopes and grudges that each of them has or shares.
 pub fn who(roof: Roof, neighborhood: Neighborhood) -> List<Text> {
   present = neighborhood.people_on(roof)
   names = present.map(person => "{person.called}")
   var lines = [""] + paragraphs("On the {roof.family} roof: {listed(names)}.")
   for person in present {
-    for fact in neighborhood.facts.filter(fact => fact.who == person) {
-      lines += paragraph(narration.state_of(fact), "  {fact.feeling.kind}:".pad_end(10))
+    for fact in neighborhood.facts {
+      if fact.who != person and fact.sharer(neighborhood.facts) != person { continue }
+      told = if fact.who == person {
+        narration.state_of(fact)
+      } else {
+        narration.other_side_of(fact)
+      }
+
+      lines += paragraph(told, "  {fact.feeling.kind}:".pad_end(10))
     }
   }
 

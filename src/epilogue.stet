@@ -8,6 +8,7 @@ import ./story { Decision, Story }
 
 // One household's part of the epilogue. Only `credits` tells the reader what they did.
 data Household { roof: Roof, credits: List<Decision>, standing: List<Fact> }
+  where standing.all(fact => fact.who.home == roof or fact.has_other_side())
 
 spec fn has_met(day: Story, roof: Roof) -> Bool {
   (any decision in day.decisions {
@@ -93,10 +94,14 @@ fn homes_met(day: Story) -> List<Roof> {
   Set.of(day.turns().flat_map(turn => turn.casting.cast).map(person => person.home)).keys()
 }
 
-// What the day has changed in a house. If that's nothing, one thing that's just as it was.
+// What the day has changed in a house, including its share of other people's feelings. If that's
+// nothing, one feeling of its own that's just as it was.
 fn standing(roof: Roof, facts: [Fact]) -> List<Fact> {
   own = facts.filter(fact => fact.who.home == roof)
-  changed = own.filter(fact => fact.cause is not none)
+  changed = facts.filter(fact => {
+    fact.cause is not none and (fact.who.home == roof or fact.sharer(facts)?.home == roof)
+  })
+
   if changed.is_empty() { copy own.first_items(1) } else { changed }
 }
 
@@ -144,15 +149,12 @@ fn visit_all(houses: [Household]) -> List<Text> {
 
 fn visit(house: Household) -> List<Text> {
   claim result
-    == paragraph(lanterns(house.roof))
-      + house.credits.flat_map(credit)
-      + news(house.standing)
-      + [""]
+    == paragraph(lanterns(house.roof)) + house.credits.flat_map(credit) + news(house) + [""]
   claim every decision in house.credits {
     every line in credit(decision) { result.has(line) }
   }
 
-  paragraph(lanterns(house.roof)) + house.credits.flat_map(credit) + news(house.standing) + [""]
+  paragraph(lanterns(house.roof)) + house.credits.flat_map(credit) + news(house) + [""]
 }
 
 fn credit(decision: Decision) -> List<Text> {
@@ -161,8 +163,17 @@ fn credit(decision: Decision) -> List<Text> {
   paragraph(narration.recollection(decision), "  * ")
 }
 
-fn news(facts: [Fact]) -> List<Text> {
-  if facts.is_empty() { [] } else { paragraph(facts.map(narration.state_of).join(" ")) }
+// If both people live in the house, only the holder's side is told.
+fn news(house: Household) -> List<Text> {
+  sentences = house.standing.map(fact => {
+    if fact.who.home == house.roof {
+      narration.state_of(fact)
+    } else {
+      narration.other_side_of(fact)
+    }
+  })
+
+  if sentences.is_empty() { [] } else { paragraph(sentences.join(" ")) }
 }
 
 pub table lanterns(roof: Roof) -> Str {

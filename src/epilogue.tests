@@ -28,7 +28,8 @@ test "a house shows what the day changed, or else one thing that it didn't" {
 test "a house's news matches the model, for any feeling, whoever holds it and since when" {
   roof = each(Roof.shah, Roof.desai)
   for facts in pairs_with(each(Feeling.all)) {
-    expect news(standing(roof, facts)).join(" ") == transcript.tidings(roof, facts)
+    house = Household { roof, credits: [], standing: standing(roof, facts) }
+    expect news(house).join(" ") == transcript.tidings(roof, facts)
   }
 }
 

@@ -133,6 +133,18 @@ pub table summary(feeling: Feeling) -> Str {
   :bird_keeping    => "<lead> has a lodger in a shoebox, and has named it Mr. Mehta."
 }
 
+// A template for <other>'s side of a feeling that two people share, or none if it's <lead>'s alone.
+pub table other_side(feeling: Feeling) -> Str? {
+  :friends    => "<other> keeps a place on the parapet for <lead>."
+  :feuding    => "<other> is not speaking to <lead>, at some length."
+  :civil      => "<other> has a truce with <lead>, and is careful not to lean on it."
+  :reconciled => "<other> has made it up with <lead>, and wonders what took so long."
+  :courting   => "<other> has had a yes from <lead>, and is no use to anybody."
+  :patient    => "<other> has made a bargain with <lead>, and hopes that a year is a long time."
+  :partners   => "<other> has a partner, <lead>, and is already ordering things."
+  else        => none
+}
+
 // One person's feeling. `about` is a noun phrase that scenes quote, such as "the party wall".
 pub data Fact {
   who: Person,
@@ -145,6 +157,15 @@ pub data Fact {
   where feeling.kind is not :grudge or toward is not none
 
 pub fn Fact.involves(self, person: Person) -> Bool { @who == person or @toward == person }
+
+pub fn Fact.has_other_side(self) -> Bool { other_side(@feeling) is not none }
+
+// Who else this feeling is told of. That's nobody if they hold it too, and so have their own fact.
+pub fn Fact.sharer(self, facts: [Fact]) -> Person? {
+  is_returned =
+    facts.any(own => own.who == @toward and own.feeling == @feeling and own.toward == @who)
+  if @has_other_side() and not is_returned { @toward } else { none }
+}
 
 // The facts that the reader brought about come after all those that the day began with.
 pub spec fn is_dawn_first(facts: [Fact]) -> Bool {

@@ -83,10 +83,20 @@ pub fn recollection(decision: Decision) -> Text {
   "At {turn.hour.clock}, as {turn.casting.lead().called}, you {deed}."
 }
 
-pub fn state_of(fact: Fact) -> Text {
+// How things stand for the one who holds the feeling.
+pub fn state_of(fact: Fact) -> Text { fill_from(fact, feelings.summary(fact.feeling)) }
+
+// How things stand for the one who shares it.
+pub fn other_side_of(fact: Fact) -> Text {
+  require fact.has_other_side()
+
+  fill_from(fact, feelings.other_side(fact.feeling) else panic("the feeling has to be shared"))
+}
+
+fn fill_from(fact: Fact, template: Str) -> Text {
   var cast: List<Person> = [fact.who]
   if fact.toward is some(other) { cast.push(other) }
-  prose.fill(feelings.summary(fact.feeling), cast, fact.about)
+  prose.fill(template, cast, fact.about)
 }
 
 pub fn prompt(turn: Turn) -> Text {

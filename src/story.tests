@@ -217,7 +217,11 @@ test "every template can be filled, however the feelings behind it came about" {
     if samples.size == known.size { break }
   }
 
-  for _, fact in samples { expect not narration.state_of(fact).contains("<") }
+  for _, fact in samples {
+    expect not narration.state_of(fact).contains("<")
+    if fact.has_other_side() { expect not narration.other_side_of(fact).contains("<") }
+  }
+
   expect titles.size == library.all.size
   expect Set.of(samples.values().map(fact => fact.feeling)).size == Feeling.all.size
 }
