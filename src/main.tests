@@ -191,3 +191,15 @@ test "`who` tells both sides of a friendship from dawn, oldest first" with scena
     )
   })
 }
+
+test "a day that Ctrl-C breaks off has shown its seed, and has no epilogue" with scenarios {
+  with_program(() => {
+    reader = start_command("--seed 373")
+    expect becomes_true(1s, () => reader.stdout().contains("Type 1 or 2"))
+    reader.signal(:int)
+    expect reader.wait_for_exit(1s) == 130
+    expect reader.stdout().lines()[1..4]
+      == ["", "(To come back to this day, run with --seed 373.)", ""]
+    expect not reader.stdout().contains("--- Dusk")
+  })
+}

@@ -28,3 +28,13 @@ done
 } | "$PROGRAM" --seed 1 > day
 [ "$(scenes day)" = 3 ]
 [ "$(credits day)" = 2 ]
+
+# If reading fails, there's no epilogue, but the seed that was shown brings the same day back.
+status=0
+"$PROGRAM" < . > broken 2> error || status=$?
+[ "$status" = 1 ]
+[ "$(grep -c '^--- Dusk' broken)" = 0 ]
+seed=$(sed -n '3s/^(To come back to this day, run with --seed \(.*\)\.)$/\1/p' broken)
+[ -n "$seed" ]
+"$PROGRAM" --seed "$seed" < /dev/null > day
+head -n "$(wc -l < broken)" day | cmp - broken
