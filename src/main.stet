@@ -74,7 +74,12 @@ fn ask(turn: Turn, neighborhood: Neighborhood, edit input: io.Reader) -> Size? {
 fn play(seed: Int) {
   // Only a template that can't be filled could make it panic, and story.tests rules that out.
   claim never panics except [prose.fill]
-  claim before Story.new(scenes, _) { scenes == library.all }
+  claim before Story.new(scenes, day_seed) { scenes == library.all and day_seed == seed }
+
+  // The day can break off whenever it waits for the reader, so they have its seed by then.
+  claim before ask(_, _, _) {
+    any print(told) returned _ { told.has(narration.way_back(seed)) }
+  }
 
   // The reader is asked about the scene that they were just shown.
   claim before ask(turn, _, _) { last narration.scene(shown, _) returned _ and shown == turn }

@@ -203,3 +203,19 @@ test "a day that Ctrl-C breaks off has shown its seed, and has no epilogue" with
     expect not reader.stdout().contains("--- Dusk")
   })
 }
+
+test "a new day that's killed at any question can be replayed from what it showed" with scenarios {
+  (decision_count, has_piped_output) = (each(0..9), each(false, true))
+  input = "2\n".repeat(decision_count)
+  with_program(() => {
+    reader = start_command("", has_piped_output: has_piped_output)
+    reader.type_text(input)
+    expect becomes_true(1s, () => reader.stdout().count("Type 1 or 2") == decision_count + 1)
+    reader.signal(:kill)
+
+    shown = reader.stdout()
+    expect shown.contains("--seed ")
+    seed = (shown.cut_text("--seed ").1 else panic("it names the seed")).cut('.').0
+    expect run_command("--seed {seed}", input: input).stdout.starts_with(shown)
+  })
+}

@@ -8,6 +8,8 @@ import ./story { Decision, Turn, are_caused_within }
 
 pub fn heading(title: Str) -> List<Text> { ["--- {title} ".pad_end(prose.line_width, '-'), ""] }
 
+pub fn way_back(seed: Int) -> Text { "(To come back to this day, run with --seed {seed}.)" }
+
 pub fn prologue(first: Turn) -> List<Text> {
   heading("FOLLOW THE CUT KITE") + paragraphs("""
     Ahmedabad, the fourteenth of January. It's Uttarayan, when the sun turns north and the whole

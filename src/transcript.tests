@@ -33,7 +33,7 @@ fn is_rule(word: Str) -> Bool { word.starts_with("--") and word.ends_with("--") 
 // The blocks that the program should print, if the input ends after these answers.
 pub fn expected(seed: Int, answers: [Answer]) -> List<Text> {
   var day = Story(library.all, seed), shown = List<Turn>(), credits = List<Credit>()
-  var told = prologue(day.current else panic("a story begins with a scene"))
+  var told = prologue(seed, day.current else panic("a story begins with a scene"))
   while copy day.current is some(turn) {
     told += scene(turn, shown, credits) + [prompt(turn)]
     shown.push(turn)
@@ -65,9 +65,10 @@ fn prompt(turn: Turn) -> Text {
   "Type {others.join(", ")} or {last}. (Or who, map, help or quit.)"
 }
 
-fn prologue(first: Turn) -> List<Text> {
+fn prologue(seed: Int, first: Turn) -> List<Text> {
   [
     "FOLLOW THE CUT KITE",
+    "(To come back to this day, run with --seed {seed}.)",
     "Ahmedabad, the fourteenth of January. It's Uttarayan, when the sun turns north and the whole "
       + "city goes upstairs. In the old lane called Bulbul ni Pol, eight houses lean together "
       + "around a square, so close that you can cross from roof to roof, and everybody does.",
