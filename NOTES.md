@@ -1,8 +1,7 @@
 # Notes
 
 ## Open questions about the spec
-- **Should a day that breaks off still reach dusk?** If reading the input fails, or on Ctrl-C, there
-  is no epilogue, and the seed is never shown. It could be shown at the start.
+None.
 
 ## Rules that must always hold
 1. Nobody plays two roles in a scene, and everyone in it is on that roof and fits their role.
@@ -15,6 +14,7 @@
 7. The story never gets stuck before dusk.
 8. A seed and a list of answers give the same flights, scenes, casts and decisions as they did before.
 9. Dusk tells a new shared feeling under each person's house, unless that person already held it.
+10. The seed shown at the start replays that day.
 
 ## Other rules that a reader would notice
 - "Downwind" is up to 45 degrees to either side of the wind. At the edge of the neighborhood the
@@ -48,6 +48,9 @@
   `who` lists it under them, with its kind, wherever the holder is and however old it is. At dusk
   it's news of their house if a decision brought it about, and the holder lives in another house.
 - Each person's or house's sentences come oldest first, whichever side they tell.
+- The seed is shown right under the title, before the first question waits, even if the reader gave
+  it. The closing lines show it again. A day that breaks off, by Ctrl-C or a failed read, has no
+  epilogue.
 - A scene that was shown but not answered counts as met, and credits nothing.
 - A line that isn't a choice or a command decides nothing, and the question is asked again. Commands
   ignore case, and can be shortened to their first letter.

@@ -102,7 +102,7 @@ fn play(seed: Int) {
   // The flight that's told is the one to the next scene.
   claim before narration.scene(turn, earlier) {
     if earlier.is_empty() {
-      last narration.prologue(first) returned _ and first == turn
+      last narration.prologue(first, _) returned _ and first == turn
     } else {
       last narration.aftermath(_, next) returned _ and next == turn
     }
@@ -124,7 +124,7 @@ fn play(seed: Int) {
     invariant day.decisions.is_empty()
       or (last narration.aftermath(_, next) returned _ and next == day.current)
 
-    if day.decisions.is_empty() { print(narration.prologue(turn)) }
+    if day.decisions.is_empty() { print(narration.prologue(turn, seed)) }
     print(narration.scene(turn, day.decisions))
     picked = ask(turn, day.neighborhood, edit input) else break
     day.decide(picked)

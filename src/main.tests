@@ -23,7 +23,7 @@ test "a day has nine scenes, and the same seed tells it the same way" with scena
 test "a day without a seed says how to replay it" with scenarios {
   with_program(() => {
     day = run_command("", input: "2\n1\n")
-    seed = day.stdout.cut_text("--seed ").1 else panic("the last line names the seed")
+    seed = day.stdout.cut_text("\nrun with --seed ").1 else panic("the last line names the seed")
     expect run_command("--seed {seed.trim_suffix(".\n")}", input: "2\n1\n") == day
   })
 }

@@ -8,6 +8,7 @@ credits() { sed -n '/^--- Dusk/,$p' "$1" | grep -c '^  \* At ' || true; }
 # Whole days, including those with the most extreme seeds.
 for seed in 14 0 -9223372036854775808 9223372036854775807; do
   printf '1\n2\n1\n2\n1\n2\n1\n2\n1\n' | "$PROGRAM" --seed "$seed" > day
+  [ "$(sed -n 3p day)" = "(To come back to this day, run with --seed $seed.)" ]
   [ "$(scenes day)" = 9 ]
   [ "$(credits day)" = 9 ]
   [ -z "$(awk 'length > 78 || /[<>]/' day)" ]
