@@ -219,3 +219,20 @@ test "a new day that's killed at any question can be replayed from what it showe
     expect run_command("--seed {seed}", input: input).stdout.starts_with(shown)
   })
 }
+
+test "a widow who only held the reel hasn't always been a puller" with scenarios {
+  with_program(() => {
+    told = blocks_after(531, "1 2 2").join(" ")
+    expect told.contains("For forty-four years your husband flew and you held the reel.")
+    expect told.contains("or you let the string run. It's much the same with families. Neha")
+  })
+}
+
+test "a widow who has flown the yellow kite doesn't feel her first tug later" with scenarios {
+  with_program(() => {
+    expect blocks_after(417, "1 1 2").has(
+      "You watched him for forty-four years, and it turns out that you know all his tricks. No "
+        + "other string has ever pulled like this one. It's like having your hand held."
+    )
+  })
+}
