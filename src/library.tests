@@ -189,3 +189,48 @@ test "a seed and its answers keep giving the same flights, scenes, casts and dec
   expect codec.hex(sha256.sha256(courses))
     == "f36c8de52b2b19a950f7c79e9d6525df7ec3162f987f379ccc7df5b20576ca69"
 }
+
+const punctuation = ascii_set(",:?!\"")
+
+// This looks for the usual words, which is as much as a test can do for prose.
+fn tells_of_past_flying(sentence: Str) -> Bool {
+  words = sentence.lower_ascii().words().map(word => "{word.trim_chars(punctuation)}")
+  stems = ["kite", "string", "reel", "fly", "flew", "flown", "flier", "pull", "tug", "cut"]
+  words.any(word => stems.any(stem => word.starts_with(stem))) and words.any(word => {
+    word is "always" | "never" | "ever" | "every" | "years" | "life" | "first" | "time"
+  })
+}
+
+// Such sentences that are true of anyone who can be cast in their scene. Before you add one, read
+// it as a widow who only held the reel, as a child who has never cut a kite, and as someone who
+// flew the yellow kite an hour ago.
+const fitting_pasts: List<Text> = [
+  // The lead is a widow.
+  "For forty-four years your husband flew and you held the reel",
+  "This morning you carried it upstairs without thinking, and it has been in your lap ever since, "
+    + "still full of the string that Josephbhai ordered for a festival he didn't see",
+  // The lead is hoping for a first win.
+  "In your whole life you have cut none",
+  // The lead is an old champion.
+  "It's the hardest flying that you have ever done",
+  "\"I pulled too late,\" she says slowly, and you have never been so proud of a defeat",
+  // The lead has an offer from far away, which only young adults do.
+  "Sana is taping your fingers for the string, one by one, as she has every Uttarayan since you "
+    + "could stand",
+]
+
+test "no scene gives anyone a past as a flier that casting doesn't ensure" {
+  var doubtful = List<Text>()
+  for scene in all {
+    for template in [scene.passage] + scene.choices.map(choice => choice.outcome) {
+      told = prose.fill(template, [:stella, :sana, :kanu], "Josephbhai").words().list().join(" ")
+      for sentence in told.split('.').map(part => "{part.trim()}") {
+        if tells_of_past_flying(sentence) and not fitting_pasts.has(sentence) {
+          doubtful.push(sentence)
+        }
+      }
+    }
+  }
+
+  expect doubtful == []
+}
