@@ -209,6 +209,7 @@ const fitting_pasts: List<Text> = [
   "For forty-four years your husband flew and you held the reel",
   "This morning you carried it upstairs without thinking, and it has been in your lap ever since, "
     + "still full of the string that Josephbhai ordered for a festival he didn't see",
+  "No other string has ever pulled like this one",
   // The lead is hoping for a first win.
   "In your whole life you have cut none",
   // The lead is an old champion.

@@ -142,8 +142,8 @@ const his_reel = Scene {
     Choice {
       label: "Tell <other.him> to hold it. You are going to fly.",
       outcome: """
-        You have watched for forty-four years, and it turns out that you know everything. So this is
-        what he was feeling, all that time, with his back to you: this tug, like a living hand.
+        You watched him for forty-four years, and it turns out that you know all his tricks. No
+        other string has ever pulled like this one. It's like having your hand held.
         """,
       memory: "flew <matter>'s string yourself, while <other> held the reel",
       changes: [:ends(:lead, :mourning), :gains(:lead, :flying_again)],

@@ -41,7 +41,7 @@ const slack = Scene {
   roles: [[:has_for(:torn, :other)], []],
   passage: """
     There are two ways to win a kite fight, and the city has argued about them forever: you pull in
-    hard, or you let the string run. You have always been a puller.
+    hard, or you let the string run. It's much the same with families.
 
     <other> hasn't said another word about the offer. <other.He> is being helpful, which is
     unbearable. You have been through the house in your mind, room by room, with <other.him> not in
