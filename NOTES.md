@@ -12,7 +12,7 @@ None.
 5. The epilogue mentions each of my decisions once, and none that I didn't make.
 6. The epilogue visits every household that I met, and no other.
 7. The story never gets stuck before dusk.
-8. A seed and a list of answers give the same flights, scenes, casts and decisions as they did before.
+8. A seed and a list of answers give the same flights, scenes, casts and decisions as before.
 9. Dusk tells a new shared feeling under each person's house, unless that person already held it.
 10. The seed shown at the start replays that day.
 
@@ -24,7 +24,7 @@ None.
   grudge can go unanswered.
 - The reader has met the household of everyone with a role in a scene that was shown, even if they
   were visiting another roof.
-- Casting checks only a role's conditions. Prose that clashes with the rest of the day gets reworded.
+- Casting checks only a role's conditions. Prose that clashes with the day gets reworded.
 - When no earlier choice can be continued, a scene about the troubles of someone already met comes
   first. Among equals, the kite goes to someone who hasn't had it, and then chance decides.
 - A scene is only repeated in a day if nothing else can be cast.
@@ -44,9 +44,9 @@ None.
   are no new ones, one that someone there has held since dawn. A feeling that has ended isn't
   mentioned.
 - Seven feelings are shared: friends, feuding, civil, reconciled, courting, patient and partners.
-  The other person gets a sentence of their own, unless they hold that same feeling toward the holder.
-  `who` lists it under them, with its kind, wherever the holder is and however old it is. At dusk
-  it's news of their house if a decision brought it about, and the holder lives in another house.
+  The other person gets a sentence of their own, unless they hold that same feeling toward the
+  holder. `who` lists it under them, with its kind, wherever the holder is and however old it is. At
+  dusk it's news of their house if a decision brought it about and the holder lives in another.
 - Each person's or house's sentences come oldest first, whichever side they tell.
 - The seed is shown right under the title, before the first question waits, even if the reader gave
   it. The closing lines show it again. A day that breaks off, by Ctrl-C or a failed read, has no
