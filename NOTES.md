@@ -9,12 +9,17 @@ None.
 3. Whoever catches the kite is who I play, for one decision, and the choice that I type is the one
    that happens.
 4. If the story can pick up something that I set in motion, it does.
-5. The epilogue mentions each of my decisions once, and none that I didn't make.
+5. The epilogue and `story` mention each standing decision once, and none that I didn't make or
+   took back.
 6. The epilogue visits every household that I met, and no other.
 7. The story never gets stuck before dusk.
 8. A seed and a list of answers give the same flights, scenes, casts and decisions as before.
 9. Dusk tells a new shared feeling under each person's house, unless that person already held it.
 10. The seed shown at the start replays that day.
+11. However I reached a point, by going back or by `--answers`, the winds, scenes, casts, `who`,
+    `map` and epilogue from there are those of typing only the standing answers into a fresh run of
+    that seed.
+12. Running with the place that's printed brings me to that same point.
 
 ## Other rules that a reader would notice
 - "Downwind" is up to 45 degrees to either side of the wind. At the edge of the neighborhood the
@@ -49,8 +54,26 @@ None.
   dusk it's news of their house if a decision brought it about and the holder lives in another.
 - Each person's or house's sentences come oldest first, whichever side they tell.
 - The seed is shown right under the title, before the first question waits, even if the reader gave
-  it. The closing lines show it again. A day that breaks off, by Ctrl-C or a failed read, has no
-  epilogue.
+  it. The closing lines show it again, followed by the reader's place if any decision stands. A day
+  that breaks off, by Ctrl-C or a failed read, has no epilogue.
 - A scene that was shown but not answered counts as met, and credits nothing.
-- A line that isn't a choice or a command decides nothing, and the question is asked again. Commands
-  ignore case, and can be shortened to their first letter.
+- In a scene, a line that isn't a choice or a command decides nothing, and the question is asked
+  again. Commands ignore case and extra spaces, and can be shortened to their first letter.
+- A decision that's taken back was never made, and the scenes after it were never shown, so their
+  people are strangers again. The other decisions "stand".
+- `story` lists the standing decisions, oldest first, with dusk's bullets and words, and then the
+  reader's place. If none stands, it says only "You haven't decided anything yet."
+- Going back says which hour it is again, and shows that scene from its heading, with no prologue
+  or flight. There's no limit on how often.
+- `back` takes an hour in one word, with or without "to". Any other words, such as "back 2", "back
+  to" or "back ten o'clock", or an hour with no standing decision, change nothing. The reply lists
+  the hours that have one, or is "You haven't decided anything yet."
+- A choice is marked "(tried)" if it was picked there in this run, after exactly the same earlier
+  answers. The mark wraps with the label, and going back never clears it.
+- After nine decisions, dusk asks for `story` or `back`, and a day that goes on again gets a new
+  dusk. Any other line, even `who` or `help`, or the end of the input, finishes with status 0. A day
+  cut short by `quit` or the end of the input asks nothing.
+- `--answers` prints the title, the seed's line and the list of decisions, with no prologue or
+  outcomes, and then the waiting scene or dusk. Its decisions count as tried, and can be taken back.
+- `--answers` needs `--seed`, and one to nine digits, each the number of a choice. Otherwise nothing
+  of the story is printed, the error names `--answers`, and the status is 2.
