@@ -1,9 +1,10 @@
 // What the reader can look at while they make up their mind. None of it changes the story.
+import ./epilogue
 import ./narration
 import ./neighborhood { Neighborhood }
 import ./prose { listed, paragraph, paragraphs }
 import ./roofs { Roof }
-import ./story { Turn }
+import ./story { Decision, Turn }
 
 // Everyone on the roof, and the ties, hopes and grudges that each of them has or shares.
 pub fn who(roof: Roof, neighborhood: Neighborhood) -> List<Text> {
@@ -33,6 +34,9 @@ pub fn map(turn: Turn) -> List<Text> {
     """
   [""] + roofs.map_lines(turn.casting.roof) + [""] + paragraphs(legend)
 }
+
+// The decisions, oldest first, as dusk tells them.
+pub fn recap(decisions: [Decision]) -> List<Text> { decisions.flat_map(epilogue.credit) + [""] }
 
 pub fn help() -> List<Text> {
   [

@@ -157,7 +157,7 @@ fn visit(house: Household) -> List<Text> {
   paragraph(lanterns(house.roof)) + house.credits.flat_map(credit) + news(house) + [""]
 }
 
-fn credit(decision: Decision) -> List<Text> {
+pub fn credit(decision: Decision) -> List<Text> {
   claim result == paragraph(narration.recollection(decision), "  * ")
 
   paragraph(narration.recollection(decision), "  * ")

@@ -7,14 +7,16 @@ import ./epilogue
 import ./library
 import ./narration
 import ./neighborhood { Neighborhood }
+import ./reading { Reading }
 import ./story { Story, Turn }
 
 // Follow one kite from roof to roof, and make a decision for each person who catches it.
 data Options {
-  seed: Int?,  // replay the day with this number
-}
+  seed: Int?,      // replay the day with this number
+  answers: Text?,  // start with these choices made, such as 121 (needs --seed)
+} where answers is none or seed is not none, "--answers needs --seed"
 
-Options is cli.Cli
+Options is cli.Cli { answers as "--answers DIGITS" }
 
 const fresh_seed_count = 1_000_000  // Few enough digits to write down.
 
@@ -71,16 +73,8 @@ fn ask(turn: Turn, neighborhood: Neighborhood, edit input: io.Reader) -> Size? {
   }
 }
 
-fn play(seed: Int) {
-  // Only a template that can't be filled could make it panic, and story.tests rules that out.
-  claim never panics except [prose.fill]
-  claim before Story.new(scenes, day_seed) { scenes == library.all and day_seed == seed }
-
-  // The day can break off whenever it waits for the reader, so they have its seed by then.
-  claim before ask(_, _, _) {
-    any print(told) returned _ { told.has(narration.way_back(seed)) }
-  }
-
+// Plays from the waiting scene, if there is one, to the end of the epilogue.
+fn play_to_dusk(edit reading: Reading, edit input: io.Reader) {
   // The reader is asked about the scene that they were just shown.
   claim before ask(turn, _, _) { last narration.scene(shown, _) returned _ and shown == turn }
 
@@ -100,16 +94,19 @@ fn play(seed: Int) {
   }
 
   // The flight that's told is the one to the next scene.
-  claim before narration.scene(turn, earlier) {
-    if earlier.is_empty() {
-      last narration.prologue(first, _) returned _ and first == turn
+  claim before narration.scene(turn, _) {
+    if ask.calls.size == 0 {
+      (old reading).day.current == turn
     } else {
       last narration.aftermath(_, next) returned _ and next == turn
     }
   }
 
   // There's one epilogue, of the whole day. It comes early only if the reader leaves.
-  claim before epilogue.lines(day) { day.decisions.size == Story.decide.calls.size }
+  claim before epilogue.lines(day) {
+    day.decisions.size == (old reading).day.decisions.size + Story.decide.calls.size
+  }
+
   claim before epilogue.lines(day) { day.current is none or last ask(_, _, _) returned none }
   claim if succeeds { epilogue.lines.calls.size == 1 }
 
@@ -118,28 +115,58 @@ fn play(seed: Int) {
   claim after narration.aftermath(_, _) returned told { print(told) called }
   claim after epilogue.lines(_) returned told { print(told) called }
 
-  var day = Story(library.all, seed), input = io.stdin()
-  while day.current is some(turn) {
-    invariant day.decisions.size == Story.decide.calls.size == ask.calls.size
-    invariant day.decisions.is_empty()
-      or (last narration.aftermath(_, next) returned _ and next == day.current)
-
-    if day.decisions.is_empty() { print(narration.prologue(turn, seed)) }
-    print(narration.scene(turn, day.decisions))
-    picked = ask(turn, day.neighborhood, edit input) else break
-    day.decide(picked)
+  while reading.day.current is some(turn) {
+    print(narration.scene(turn, reading.day.decisions))
+    picked = ask(turn, reading.day.neighborhood, edit input) else break
+    reading.decide(picked)
+    day = reading.day
     print(narration.aftermath(day.decisions[day.decisions.size - 1], day.current))
   }
 
-  print(epilogue.lines(day))
-  print(["To live this day again and choose differently,", "run with --seed {seed}."])
+  print(epilogue.lines(reading.day))
+  print(["To live this day again and choose differently,", "run with --seed {reading.seed}."])
+}
+
+fn play(take reading: Reading) {
+  // Only a template that can't be filled could make it panic, and story.tests rules that out.
+  claim never panics except [prose.fill]
+
+  // The day can break off whenever it waits for the reader, so they have its seed by then.
+  claim before ask(_, _, _) {
+    any print(told) returned _ { told.has(narration.way_back(reading.seed)) }
+  }
+
+  // The flight that the prologue tells is the one to the first scene.
+  claim before narration.prologue(first) { reading.day.current == first }
+
+  print(narration.title(reading.seed))
+  if reading.day.decisions.is_empty() and reading.day.current is some(first) {
+    print(narration.prologue(first))
+  } else {
+    print(asides.recap(reading.day.decisions))
+  }
+
+  var input = io.stdin()
+  play_to_dusk(edit reading, edit input)
 }
 
 fn main() -> u8 {
-  options = cli.read<Options>("cut-kite") catch e { return cli.report(e) }
-  play(options.seed else Random.below(fresh_seed_count)) catch e {
-    return io.report(1, "cut-kite: {e}")
+  claim before Story.new(scenes, day_seed) {
+    scenes == library.all
+      and last cli.read<Options> returned options
+      and (options.seed is none or options.seed == day_seed)
   }
+
+  options = cli.read<Options>("cut-kite") catch e { return cli.report(e) }
+  seed = options.seed else Random.below(fresh_seed_count)
+  reading = match options.answers {
+    none => Reading(seed)
+    some(answers) => Reading.resume(seed, answers) else return cli.report(
+      cli.invalid("cut-kite", "--answers takes one to nine digits, each the number of a choice")
+    )
+  }
+
+  play(reading) catch e { return io.report(1, "cut-kite: {e}") }
 
   0
 }

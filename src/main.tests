@@ -90,10 +90,11 @@ test "looking around doesn't change the story" with scenarios {
   })
 }
 
-fn expect_transcript(seed: Int, answers: [Answer]) {
-  day = run_command("--seed {seed}", input: transcript.typed(answers))
+fn expect_transcript(seed: Int, answers: [Answer], given: Str = "") {
+  place = if given == "" { "--seed {seed}" } else { "--seed {seed} --answers {given}" }
+  day = run_command(place, input: transcript.typed(answers))
   expect day.exit_code == 0 and day.stderr == ""
-  (printed, expected) = (transcript.blocks(day.stdout), transcript.expected(seed, answers))
+  (printed, expected) = (transcript.blocks(day.stdout), transcript.expected(seed, given, answers))
   for at, block in expected { expect printed.get(at) == block }
   expect printed.size == expected.size
 }
@@ -110,6 +111,30 @@ test "every word matches if the reader looks at everything, and leaves at any ho
   answers =
     List.filled_by(decision_count, at => Answer { asides: Aside.all, is_second: at % 3 > 0 })
   with_program(() => expect_transcript(decision_count, answers))
+}
+
+test "every word matches if the day starts from `--answers`, at any hour" with scenarios {
+  given = "121121221"[..each(1..=9)]
+  answers = List.filled(3, Answer { asides: Aside.all, is_second: true })
+  with_program(() => expect_transcript(2027, answers, given))
+}
+
+test "`--answers` needs a seed, and one to nine numbers of choices" with scenarios {
+  arguments = each(
+    "--answers 12",
+    "--seed 14 --answers 123",
+    "--seed 14 --answers 102",
+    "--seed 14 --answers 1211212211",
+    "--seed 14 --answers one",
+    "--seed 14 --answers -1",
+    "--seed 14 --answers=",
+    "--seed 14 --answers",
+    "--answers --seed 14",
+  )
+  with_program(() => {
+    refused = run_command(arguments, input: "1\n")
+    expect refused.exit_code == 2 and refused.stdout == "" and refused.stderr.contains("--answers")
+  })
 }
 
 test "quitting is like ending the input, and nothing after it is read" with scenarios {

@@ -6,12 +6,14 @@ import ./prose { capitalized, listed, paragraph, paragraphs }
 import ./roofs { Wind }
 import ./story { Decision, Turn, are_caused_within }
 
-pub fn heading(title: Str) -> List<Text> { ["--- {title} ".pad_end(prose.line_width, '-'), ""] }
+pub fn heading(words: Str) -> List<Text> { ["--- {words} ".pad_end(prose.line_width, '-'), ""] }
 
 pub fn way_back(seed: Int) -> Text { "(To come back to this day, run with --seed {seed}.)" }
 
-pub fn prologue(first: Turn, seed: Int) -> List<Text> {
-  heading("FOLLOW THE CUT KITE") + [way_back(seed), ""] + paragraphs("""
+pub fn title(seed: Int) -> List<Text> { heading("FOLLOW THE CUT KITE") + [way_back(seed), ""] }
+
+pub fn prologue(first: Turn) -> List<Text> {
+  paragraphs("""
     Ahmedabad, the fourteenth of January. It's Uttarayan, when the sun turns north and the whole
     city goes upstairs. In the old lane called Bulbul ni Pol, eight houses lean together around a
     square, so close that you can cross from roof to roof, and everybody does.

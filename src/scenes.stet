@@ -41,7 +41,7 @@ pub data Scene {
   is_last_resort: Bool = false,
 }
   where 1 <= roles.size <= 3,
-    choices.size >= 2,
+    2 <= choices.size <= 9,  // `--answers` has one digit for each choice.
     choices.all(choice => choice.changes.all(change => change.fits_cast(roles.size))),
     choices.all(choice => choice.changes.all(change => change.aims_any_grudge()))
 

@@ -30,29 +30,59 @@ pub fn blocks(text: Str) -> List<Text> {
 
 fn is_rule(word: Str) -> Bool { word.starts_with("--") and word.ends_with("--") }
 
-// The blocks that the program should print, if the input ends after these answers.
-pub fn expected(seed: Int, answers: [Answer]) -> List<Text> {
-  var day = Story(library.all, seed), shown = List<Turn>(), credits = List<Credit>()
-  var told = prologue(seed, day.current else panic("a story begins with a scene"))
-  while copy day.current is some(turn) {
-    told += scene(turn, shown, credits) + [prompt(turn)]
-    shown.push(turn)
-    answer = answers.get(credits.size) else {
+// A day that has been played straight through from dawn. `shown` has the scenes that were answered.
+data Run { day: Story, digits: Text = "", shown: List<Turn> = [], credits: List<Credit> = [] }
+
+fn fresh_run(seed: Int, digits: Str) -> Run {
+  var run = Run { day: Story(library.all, seed) }
+  for digit in digits.bytes { run.answer(Int(digit) - '1') }
+  run
+}
+
+fn Run.answer(edit self, picked: Size) {
+  turn = copy @day.current else panic("it's dusk")
+  lead = turn.casting.cast[0]
+  deed = worded(turn.casting.scene.choices[picked].memory, turn)
+  @credits.push(Credit { lead, sentence: "At {turn.hour.clock}, as {lead.called}, you {deed}." })
+  @digits += "{picked + 1}"
+  @shown.push(turn)
+  @day.decide(picked)
+}
+
+fn Run.bullets(self) -> Text { @credits.map(credit => "* {credit.sentence}").join(" ") }
+
+// The blocks that the program should print, if `--answers` has the `given` digits, or is left out
+// for none, and the input ends after these answers.
+pub fn expected(seed: Int, given: Str, answers: [Answer]) -> List<Text> {
+  var run = fresh_run(seed, given)
+  var told: List<Text> = [
+    "FOLLOW THE CUT KITE",
+    "(To come back to this day, run with --seed {seed}.)",
+  ]
+  told += if given == "" {
+    prologue(run.day.current else panic("a story begins with a scene"))
+  } else {
+    [run.bullets()]
+  }
+
+  while copy run.day.current is some(turn) {
+    told += scene(turn, run.shown, run.credits) + [prompt(turn)]
+    answer = answers.get(run.digits.size - given.size) else {
+      run.shown.push(turn)
       told.push("The day goes on without you.")
       break
     }
 
-    for aside in answer.asides { look(aside, turn, day, edit told) }
+    for aside in answer.asides { look(aside, turn, run.day, edit told) }
     picked = if answer.is_second { 1 } else { 0 }
-    choice = turn.casting.scene.choices[picked]
-    lead = turn.casting.cast[0]
-    deed = worded(choice.memory, turn)
-    credits.push(Credit { lead, sentence: "At {turn.hour.clock}, as {lead.called}, you {deed}." })
-    day.decide(picked)
-    told += [worded(choice.outcome, turn), flight(turn, day.current)]
+    run.answer(picked)
+    told += [
+      worded(turn.casting.scene.choices[picked].outcome, turn),
+      flight(turn, run.day.current),
+    ]
   }
 
-  told += dusk(shown, credits, day.neighborhood.facts)
+  told += dusk(run.shown, run.credits, run.day.neighborhood.facts)
   told.push("To live this day again and choose differently, run with --seed {seed}.")
   blocks(told.join("\n\n"))
 }
@@ -65,10 +95,8 @@ fn prompt(turn: Turn) -> Text {
   "Type {others.join(", ")} or {last}. (Or who, map, help or quit.)"
 }
 
-fn prologue(seed: Int, first: Turn) -> List<Text> {
+fn prologue(first: Turn) -> List<Text> {
   [
-    "FOLLOW THE CUT KITE",
-    "(To come back to this day, run with --seed {seed}.)",
     "Ahmedabad, the fourteenth of January. It's Uttarayan, when the sun turns north and the whole "
       + "city goes upstairs. In the old lane called Bulbul ni Pol, eight houses lean together "
       + "around a square, so close that you can cross from roof to roof, and everybody does.",

@@ -1,0 +1,30 @@
+// One run of the program: the reader's way through the day that a seed gives.
+import ./library
+import ./story { Story }
+
+pub type Reading { pub readonly seed: Int, pub readonly day: Story }
+
+pub fn Reading.new(seed: Int) -> Reading { Reading { seed, day: Story(library.all, seed) } }
+
+// Starts with these answers given, one digit for each hour. Returns none if there are no digits,
+// or one isn't the number of a choice that's waiting.
+pub fn Reading.resume(seed: Int, answers: [u8]) -> Reading? {
+  if answers.is_empty() { return none }
+
+  var reading = Reading(seed)
+  for digit in answers {
+    turn = try reading.day.current
+    picked = Int(digit) - '1'
+    if not 0 <= picked < turn.casting.scene.choices.size { return none }
+    reading.decide(picked)
+  }
+
+  reading
+}
+
+// Takes one of the waiting scene's choices, counting from 0.
+pub fn Reading.decide(edit self, picked: Size) {
+  require @day.current is some(turn) and picked < turn.casting.scene.choices.size
+
+  @day.decide(picked)
+}
