@@ -3,6 +3,7 @@ import ./epilogue
 import ./narration
 import ./neighborhood { Neighborhood }
 import ./prose { listed, paragraph, paragraphs }
+import ./reading { Reading }
 import ./roofs { Roof }
 import ./story { Decision, Turn }
 
@@ -38,12 +39,20 @@ pub fn map(turn: Turn) -> List<Text> {
 // The decisions, oldest first, as dusk tells them.
 pub fn recap(decisions: [Decision]) -> List<Text> { decisions.flat_map(epilogue.credit) + [""] }
 
+const nothing_decided: List<Text> = ["", "You haven't decided anything yet.", ""]
+
+pub fn story_so_far(reading: Reading) -> List<Text> {
+  if reading.day.decisions.is_empty() { return nothing_decided }
+  [""] + recap(reading.day.decisions) + narration.place(reading) + [""]
+}
+
 pub fn help() -> List<Text> {
   [
     "",
     "  a number  make that choice, and let the kite move on",
     "  who       see who is on this roof, and what's on their minds",
     "  map       see the roofs and the wind",
+    "  story     see your decisions so far",
     "  quit      skip to dusk",
     "",
   ]

@@ -1,6 +1,6 @@
 // What the reader can type.
 
-pub type Command = choose(Size) | who | map | help | quit | unknown
+pub type Command = choose(Size) | who | map | story | help | quit | unknown
 
 // Choices are typed from 1, and counted from 0.
 pub fn parse(line: [u8], choice_count: Size) -> Command {
@@ -19,6 +19,7 @@ pub fn parse(line: [u8], choice_count: Size) -> Command {
   match word {
     "who" | "w" => :who
     "map" | "m" => :map
+    "story" | "s" => :story
     "help" | "h" | "?" => :help
     "quit" | "q" => :quit
     else => :unknown
@@ -33,13 +34,19 @@ expect parse("?", 2) == :help
 expect parse("QUIT", 2) == :quit
 
 test "a command ignores case, and can be shortened to its first letter" {
-  (word, command) =
-    each(("who", Command.who), ("map", Command.map), ("help", Command.help), ("quit", Command.quit))
+  (word, command) = each(
+    ("who", Command.who),
+    ("map", Command.map),
+    ("story", Command.story),
+    ("help", Command.help),
+    ("quit", Command.quit),
+  )
   typed = each(word, word[..1])
   expect parse(typed, 2) == command and parse(typed.upper_ascii(), 2) == command
 }
 
 test "anything else decides nothing" {
-  expect parse(each("", "0", "3", "-1", "1 2", "1x", "99999999999999999999999"), 2) == :unknown
+  expect parse(each("", "0", "3", "-1", "1 2", "1x", "story noon", "99999999999999999999999"), 2)
+    == :unknown
   expect parse([0xff], 2) == :unknown
 }

@@ -6,7 +6,6 @@ import ./commands
 import ./epilogue
 import ./library
 import ./narration
-import ./neighborhood { Neighborhood }
 import ./reading { Reading }
 import ./story { Story, Turn }
 
@@ -27,7 +26,7 @@ fn print(lines: [Text]) {
 }
 
 // Reads until the reader picks a choice. Returns none if they quit, or the input ends.
-fn ask(turn: Turn, neighborhood: Neighborhood, edit input: io.Reader) -> Size? {
+fn ask(turn: Turn, reading: Reading, edit input: io.Reader) -> Size? {
   // The choice that it returns is the one on the line that it has just read.
   claim if succeeds and result is some(picked) {
     picked < turn.casting.scene.choices.size
@@ -56,7 +55,7 @@ fn ask(turn: Turn, neighborhood: Neighborhood, edit input: io.Reader) -> Size? {
 
   // `who` looks at the roof that the scene is on.
   claim before asides.who(roof, people) {
-    roof == turn.casting.roof and identical(people, neighborhood)
+    roof == turn.casting.roof and identical(people, reading.day.neighborhood)
   }
 
   loop {
@@ -64,8 +63,9 @@ fn ask(turn: Turn, neighborhood: Neighborhood, edit input: io.Reader) -> Size? {
     line = try input.read_line()
     match commands.parse(line, turn.casting.scene.choices.size) {
       :choose(picked) => return picked
-      :who => print(asides.who(turn.casting.roof, neighborhood))
+      :who => print(asides.who(turn.casting.roof, reading.day.neighborhood))
       :map => print(asides.map(turn))
+      :story => print(asides.story_so_far(reading))
       :help => print(asides.help())
       :quit => return none
       :unknown => {}
@@ -117,14 +117,14 @@ fn play_to_dusk(edit reading: Reading, edit input: io.Reader) {
 
   while reading.day.current is some(turn) {
     print(narration.scene(turn, reading.day.decisions))
-    picked = ask(turn, reading.day.neighborhood, edit input) else break
+    picked = ask(turn, reading, edit input) else break
     reading.decide(picked)
     day = reading.day
     print(narration.aftermath(day.decisions[day.decisions.size - 1], day.current))
   }
 
   print(epilogue.lines(reading.day))
-  print(["To live this day again and choose differently,", "run with --seed {reading.seed}."])
+  print(narration.closing(reading))
 }
 
 fn play(take reading: Reading) {

@@ -23,8 +23,8 @@ test "a day has nine scenes, and the same seed tells it the same way" with scena
 test "a day without a seed says how to replay it" with scenarios {
   with_program(() => {
     day = run_command("", input: "2\n1\n")
-    seed = day.stdout.cut_text("\nrun with --seed ").1 else panic("the last line names the seed")
-    expect run_command("--seed {seed.trim_suffix(".\n")}", input: "2\n1\n") == day
+    seed = day.stdout.cut_text("\nrun with --seed ").1 else panic("the closing lines name the seed")
+    expect run_command("--seed {seed.cut('.').0}", input: "2\n1\n") == day
   })
 }
 
@@ -82,7 +82,7 @@ test "the printed epilogue credits what was typed, and visits who was met" (
 test "looking around doesn't change the story" with scenarios {
   with_program(() => {
     hasty = run_command("--seed 3", input: "2\n".repeat(9)).stdout
-    curious = run_command("--seed 3", input: "who\nmap\nhelp\n2\n".repeat(9)).stdout
+    curious = run_command("--seed 3", input: "who\nmap\nstory\nhelp\n2\n".repeat(9)).stdout
     expect curious.cut_text("--- Dusk ").1 == hasty.cut_text("--- Dusk ").1
     for aside in ["\nOn the ", "North is at the top", "skip to dusk"] {
       expect curious.count(aside) == 9 and not hasty.contains(aside)
@@ -134,6 +134,23 @@ test "`--answers` needs a seed, and one to nine numbers of choices" with scenari
   with_program(() => {
     refused = run_command(arguments, input: "1\n")
     expect refused.exit_code == 2 and refused.stdout == "" and refused.stderr.contains("--answers")
+  })
+}
+
+// The output from the heading of the latest scene that's shown.
+fn from_last_scene(output: Str) -> Text {
+  lines = output.lines()
+  at = lines.find_last_where(line => scene_count(line) == 1) else panic("no scene is shown")
+  lines[at..].join("\n")
+}
+
+test "the place that `story` prints leads to the same point" (seed: Int) with scenarios {
+  with_program(() => {
+    rest = "story\nwho\nmap\n"
+    typed = run_command("--seed {seed}", input: "2\n1\n2\n2\n" + rest).stdout
+    place = typed.cut_text("To find your place again,\nrun with ").1 else panic("it's printed")
+    resumed = run_command(place.cut('.').0, input: rest).stdout
+    expect from_last_scene(resumed) == from_last_scene(typed)
   })
 }
 

@@ -3,12 +3,27 @@ import ./feelings { Fact }
 import ./hours
 import ./people { Person }
 import ./prose { capitalized, listed, paragraph, paragraphs }
+import ./reading { Reading }
 import ./roofs { Wind }
 import ./story { Decision, Turn, are_caused_within }
 
 pub fn heading(words: Str) -> List<Text> { ["--- {words} ".pad_end(prose.line_width, '-'), ""] }
 
 pub fn way_back(seed: Int) -> Text { "(To come back to this day, run with --seed {seed}.)" }
+
+// How to come back to this point of the day.
+pub fn place(reading: Reading) -> List<Text> {
+  ["To find your place again,", "run with --seed {reading.seed} --answers {reading.answers()}."]
+}
+
+// What follows the epilogue.
+pub fn closing(reading: Reading) -> List<Text> {
+  lines: List<Text> = [
+    "To live this day again and choose differently,",
+    "run with --seed {reading.seed}.",
+  ]
+  if reading.day.decisions.is_empty() { lines } else { lines + [""] + place(reading) }
+}
 
 pub fn title(seed: Int) -> List<Text> { heading("FOLLOW THE CUT KITE") + [way_back(seed), ""] }
 
@@ -105,7 +120,7 @@ fn fill_from(fact: Fact, template: Str) -> Text {
 
 pub fn prompt(turn: Turn) -> Text {
   numbers = turn.casting.scene.choices.size
-  "Type {listed(List.filled_by(numbers, at => "{at + 1}"), "or")}. (Or who, map, help or quit.)"
+  "Type {listed(List.filled_by(numbers, at => "{at + 1}"), "or")}. (Or who, map, story, help or quit.)"
 }
 
 // What comes of a decision, and how the kite leaves for the next scene, if there is one.

@@ -22,6 +22,13 @@ pub fn Reading.resume(seed: Int, answers: [u8]) -> Reading? {
   reading
 }
 
+// The standing answers, as `resume` takes them.
+pub fn Reading.answers(self) -> Text {
+  var digits = ""
+  for decision in @day.decisions { digits.push(u8('1' + decision.picked)) }
+  digits
+}
+
 // Takes one of the waiting scene's choices, counting from 0.
 pub fn Reading.decide(edit self, picked: Size) {
   require @day.current is some(turn) and picked < turn.casting.scene.choices.size

@@ -11,7 +11,7 @@ import ./story { Story, Turn }
 
 // What the reader types in one scene: any number of lines that decide nothing, and then a choice.
 pub data Answer { asides: List<Aside>, is_second: Bool }
-pub type Aside = who | map | help | nonsense
+pub type Aside = who | map | story | help | nonsense
 
 pub fn typed(answers: [Answer]) -> Text {
   var input = ""
@@ -31,10 +31,16 @@ pub fn blocks(text: Str) -> List<Text> {
 fn is_rule(word: Str) -> Bool { word.starts_with("--") and word.ends_with("--") }
 
 // A day that has been played straight through from dawn. `shown` has the scenes that were answered.
-data Run { day: Story, digits: Text = "", shown: List<Turn> = [], credits: List<Credit> = [] }
+data Run {
+  seed: Int,
+  day: Story,
+  digits: Text = "",
+  shown: List<Turn> = [],
+  credits: List<Credit> = [],
+}
 
 fn fresh_run(seed: Int, digits: Str) -> Run {
-  var run = Run { day: Story(library.all, seed) }
+  var run = Run { seed, day: Story(library.all, seed) }
   for digit in digits.bytes { run.answer(Int(digit) - '1') }
   run
 }
@@ -50,6 +56,14 @@ fn Run.answer(edit self, picked: Size) {
 }
 
 fn Run.bullets(self) -> Text { @credits.map(credit => "* {credit.sentence}").join(" ") }
+
+fn Run.place(self) -> Text {
+  "To find your place again, run with --seed {@seed} --answers {@digits}."
+}
+
+fn Run.story(self) -> List<Text> {
+  if @digits == "" { ["You haven't decided anything yet."] } else { [@bullets(), @place()] }
+}
 
 // The blocks that the program should print, if `--answers` has the `given` digits, or is left out
 // for none, and the input ends after these answers.
@@ -73,7 +87,7 @@ pub fn expected(seed: Int, given: Str, answers: [Answer]) -> List<Text> {
       break
     }
 
-    for aside in answer.asides { look(aside, turn, run.day, edit told) }
+    for aside in answer.asides { look(aside, turn, run, edit told) }
     picked = if answer.is_second { 1 } else { 0 }
     run.answer(picked)
     told += [
@@ -84,6 +98,7 @@ pub fn expected(seed: Int, given: Str, answers: [Answer]) -> List<Text> {
 
   told += dusk(run.shown, run.credits, run.day.neighborhood.facts)
   told.push("To live this day again and choose differently, run with --seed {seed}.")
+  if run.digits != "" { told.push(run.place()) }
   blocks(told.join("\n\n"))
 }
 
@@ -92,7 +107,7 @@ data Credit { lead: Person, sentence: Text }
 fn prompt(turn: Turn) -> Text {
   last = turn.casting.scene.choices.size
   others = List.filled_by(last - 1, at => "{at + 1}")
-  "Type {others.join(", ")} or {last}. (Or who, map, help or quit.)"
+  "Type {others.join(", ")} or {last}. (Or who, map, story, help or quit.)"
 }
 
 fn prologue(first: Turn) -> List<Text> {
@@ -141,8 +156,8 @@ fn cast_list(turn: Turn, shown: [Turn]) -> Text {
   text
 }
 
-fn look(aside: Aside, turn: Turn, day: Story, edit told: List<Text>) {
-  roof = turn.casting.roof
+fn look(aside: Aside, turn: Turn, run: Run, edit told: List<Text>) {
+  (roof, day) = (turn.casting.roof, run.day)
   match aside {
     :who => {
       present =
@@ -157,6 +172,7 @@ fn look(aside: Aside, turn: Turn, day: Story, edit told: List<Text>) {
           + "{turn.from.family} roof, on a wind blowing toward the {turn.wind.toward}."
       )
     }
+    :story => told += run.story()
     :help => told.push(asides.help().join(" "))
     :nonsense => {
       told[told.size - 1] += " {prompt(turn)}"
