@@ -46,6 +46,13 @@ pub fn story_so_far(reading: Reading) -> List<Text> {
   [""] + recap(reading.day.decisions) + narration.place(reading) + [""]
 }
 
+// The reply to a `back` that leads nowhere.
+pub fn hours_behind(decisions: [Decision]) -> List<Text> {
+  if decisions.is_empty() { return nothing_decided }
+  names = decisions.map(decision => "{decision.turn.hour.name}")
+  [""] + paragraphs("You can go back to {listed(names, "or")}.")
+}
+
 pub fn help() -> List<Text> {
   [
     "",
@@ -53,6 +60,7 @@ pub fn help() -> List<Text> {
     "  who       see who is on this roof, and what's on their minds",
     "  map       see the roofs and the wind",
     "  story     see your decisions so far",
+    "  back      undo your last decision, or go to an hour: back noon",
     "  quit      skip to dusk",
     "",
   ]

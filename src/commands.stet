@@ -1,6 +1,19 @@
 // What the reader can type.
+import ./hours { Hour }
 
-pub type Command = choose(Size) | who | map | story | help | quit | unknown
+pub type Command = choose(Size) | who | map | story | back(Destination) | help | quit | unknown
+
+// What follows `back`: nothing, an hour, or any other words.
+pub type Destination = latest | at(Hour) | elsewhere
+
+// The hour to go back to, if it has one of the decisions that stand.
+pub fn Destination.hour(self, decision_count: Size) -> Hour? {
+  match self {
+    :latest => Hour.all.get(decision_count - 1)
+    :at(hour) if Int(hour) < decision_count => hour
+    :at(_) | :elsewhere => none
+  }
+}
 
 // Choices are typed from 1, and counted from 0.
 pub fn parse(line: [u8], choice_count: Size) -> Command {
@@ -16,6 +29,9 @@ pub fn parse(line: [u8], choice_count: Size) -> Command {
     return :choose(number - 1)
   }
 
+  (first, rest) = cut_word(word)
+  if first is "back" | "b" { return :back(parse_destination(rest)) }
+
   match word {
     "who" | "w" => :who
     "map" | "m" => :map
@@ -24,6 +40,21 @@ pub fn parse(line: [u8], choice_count: Size) -> Command {
     "quit" | "q" => :quit
     else => :unknown
   }
+}
+
+fn parse_destination(words: [u8]) -> Destination {
+  if words.is_empty() { return :latest }
+
+  (first, rest) = cut_word(words)
+  name = if first is "to" { rest } else { words }
+  hour = Hour.all.first_where(hour => hour.name.bytes == name) else return :elsewhere
+  :at(hour)
+}
+
+// Returns the first word, and what follows the spaces after it.
+fn cut_word(words: [u8]) -> ([u8], [u8]) {
+  end = words.find_where(byte => byte.is_space()) else words.size
+  (words[..end], words[end..].trim_start())
 }
 
 expect parse("1", 2) == :choose(0)
@@ -38,6 +69,7 @@ test "a command ignores case, and can be shortened to its first letter" {
     ("who", Command.who),
     ("map", Command.map),
     ("story", Command.story),
+    ("back", Command.back(:latest)),
     ("help", Command.help),
     ("quit", Command.quit),
   )
@@ -45,8 +77,40 @@ test "a command ignores case, and can be shortened to its first letter" {
   expect parse(typed, 2) == command and parse(typed.upper_ascii(), 2) == command
 }
 
+test "`back` takes an hour in words, with or without `to`" {
+  at = each(0..9)
+  name = ["nine", "ten", "eleven", "noon", "one", "two", "three", "four", "five"][at]
+  typed = each("back {name}", "back to {name}", "b {name}", "  B  To \t{name.upper_ascii()} ")
+  expect parse(typed, 2) == :back(:at(Hour.all[at]))
+}
+
+test "any other words after `back` lead nowhere" {
+  words = each("2", "to", "dusk", "six", "n", "to to ten", "toten", "ten o'clock", "ten ten")
+  expect parse("back {words}", 2) == :back(:elsewhere)
+  expect parse(['b', ' ', 0xff], 2) == :back(:elsewhere)
+}
+
+test "only an hour with a standing decision can be gone back to" {
+  expect Destination.latest.hour(0) is none and Destination.latest.hour(9) == :five
+  expect Destination.at(:noon).hour(3) is none and Destination.at(:noon).hour(4) == :noon
+  expect Destination.elsewhere.hour(9) is none
+}
+
 test "anything else decides nothing" {
-  expect parse(each("", "0", "3", "-1", "1 2", "1x", "story noon", "99999999999999999999999"), 2)
-    == :unknown
+  expect parse(
+    each(
+      "",
+      "0",
+      "3",
+      "-1",
+      "1 2",
+      "1x",
+      "story noon",
+      "backnoon",
+      "go back",
+      "99999999999999999999999",
+    ),
+    2,
+  ) == :unknown
   expect parse([0xff], 2) == :unknown
 }

@@ -4,6 +4,7 @@ import io
 import ./asides
 import ./commands
 import ./epilogue
+import ./hours { Hour }
 import ./library
 import ./narration
 import ./reading { Reading }
@@ -25,10 +26,13 @@ fn print(lines: [Text]) {
   for line in lines { Console.print(line) }
 }
 
-// Reads until the reader picks a choice. Returns none if they quit, or the input ends.
-fn ask(turn: Turn, reading: Reading, edit input: io.Reader) -> Size? {
+// What takes the reader out of a scene.
+type Move = choose(Size) | back_to(Hour)
+
+// Reads until the reader picks a choice or goes back. Returns none if they quit, or the input ends.
+fn ask(turn: Turn, reading: Reading, edit input: io.Reader) -> Move? {
   // The choice that it returns is the one on the line that it has just read.
-  claim if succeeds and result is some(picked) {
+  claim if succeeds and result is some(:choose(picked)) {
     picked < turn.casting.scene.choices.size
       and last io.Reader.read_line(_, _) returned some(line)
       and commands.parse(line, turn.casting.scene.choices.size) == :choose(picked)
@@ -62,15 +66,24 @@ fn ask(turn: Turn, reading: Reading, edit input: io.Reader) -> Size? {
     Console.print(narration.prompt(turn))
     line = try input.read_line()
     match commands.parse(line, turn.casting.scene.choices.size) {
-      :choose(picked) => return picked
+      :choose(picked) => return :choose(picked)
       :who => print(asides.who(turn.casting.roof, reading.day.neighborhood))
       :map => print(asides.map(turn))
       :story => print(asides.story_so_far(reading))
+      :back(destination) => {
+        if destination.hour(reading.day.decisions.size) is some(hour) { return :back_to(hour) }
+        print(asides.hours_behind(reading.day.decisions))
+      }
       :help => print(asides.help())
       :quit => return none
       :unknown => {}
     }
   }
+}
+
+fn go_back(edit reading: Reading, hour: Hour) {
+  reading.back_to(hour)
+  print(narration.winding_in(hour))
 }
 
 // Plays from the waiting scene, if there is one, to the end of the epilogue.
@@ -81,14 +94,16 @@ fn play_to_dusk(edit reading: Reading, edit input: io.Reader) {
   // Each decision is the reader's latest answer to the waiting scene, and no answer is lost or used
   // twice.
   claim before Story.decide(day, picked) {
-    last ask(turn, _, _) returned some(answer) and answer == picked and day.current == turn
+    last ask(turn, _, _) returned some(:choose(answer)) and answer == picked and day.current == turn
   }
 
-  claim before Story.decide(_, _) { Story.decide.calls.size + 1 == ask.calls.size }
+  claim before Story.decide(_, _) {
+    Story.decide.calls.size + go_back.calls.size + 1 == ask.calls.size
+  }
 
   // The outcome that's told is that of the answer.
   claim before narration.aftermath(decision, _) {
-    last ask(turn, _, _) returned some(answer)
+    last ask(turn, _, _) returned some(:choose(answer))
       and decision.turn == turn
       and decision.picked == answer
   }
@@ -117,10 +132,15 @@ fn play_to_dusk(edit reading: Reading, edit input: io.Reader) {
 
   while reading.day.current is some(turn) {
     print(narration.scene(turn, reading.day.decisions))
-    picked = ask(turn, reading, edit input) else break
-    reading.decide(picked)
-    day = reading.day
-    print(narration.aftermath(day.decisions[day.decisions.size - 1], day.current))
+    move = ask(turn, reading, edit input) else break
+    match move {
+      :choose(picked) => {
+        reading.decide(picked)
+        day = reading.day
+        print(narration.aftermath(day.decisions[day.decisions.size - 1], day.current))
+      }
+      :back_to(hour) => go_back(edit reading, hour)
+    }
   }
 
   print(epilogue.lines(reading.day))

@@ -1,7 +1,7 @@
 // These tests run the real main on a simulated machine.
 import server/scenarios { becomes_true, run_command, start_command }
 import ./roofs { Roof }
-import ./transcript { Answer, Aside }
+import ./transcript { Answer, Aside, Line, lines_of }
 
 fn with_program(scene: fn()) { scenarios.run(main, autostart: false, scene) }
 
@@ -90,11 +90,11 @@ test "looking around doesn't change the story" with scenarios {
   })
 }
 
-fn expect_transcript(seed: Int, answers: [Answer], given: Str = "") {
+fn expect_transcript(seed: Int, lines: [Line], given: Str = "") {
   place = if given == "" { "--seed {seed}" } else { "--seed {seed} --answers {given}" }
-  day = run_command(place, input: transcript.typed(answers))
+  day = run_command(place, input: transcript.typed(lines))
   expect day.exit_code == 0 and day.stderr == ""
-  (printed, expected) = (transcript.blocks(day.stdout), transcript.expected(seed, given, answers))
+  (printed, expected) = (transcript.blocks(day.stdout), transcript.expected(seed, given, lines))
   for at, block in expected { expect printed.get(at) == block }
   expect printed.size == expected.size
 }
@@ -103,20 +103,36 @@ test "every word that's printed matches the story, whatever is typed" (
   seed: Int,
   answers: List<Answer>,
 ) with scenarios {
-  with_program(() => expect_transcript(seed, answers))
+  with_program(() => expect_transcript(seed, lines_of(answers)))
 }
 
 test "every word matches if the reader looks at everything, and leaves at any hour" with scenarios {
   decision_count = each(0..=9)
   answers =
     List.filled_by(decision_count, at => Answer { asides: Aside.all, is_second: at % 3 > 0 })
-  with_program(() => expect_transcript(decision_count, answers))
+  with_program(() => expect_transcript(decision_count, lines_of(answers)))
 }
 
 test "every word matches if the day starts from `--answers`, at any hour" with scenarios {
   given = "121121221"[..each(1..=9)]
   answers = List.filled(3, Answer { asides: Aside.all, is_second: true })
-  with_program(() => expect_transcript(2027, answers, given))
+  with_program(() => expect_transcript(2027, lines_of(answers), given))
+}
+
+test "every word matches, however the reader goes back and forth" (
+  seed: Int,
+  given: List<Bool>,
+  lines: List<Line>,
+) with scenarios {
+  digits = given.first_items(9).map(is_second => if is_second { "2" } else { "1" }).join("")
+  with_program(() => expect_transcript(seed, lines, digits))
+}
+
+test "every word matches if the reader goes back from any hour to any other" with scenarios {
+  (given, hour) = ("121121221"[..each(0..=9)], each(Hour.all))
+  looks = Aside.all.map(aside => Line.look(aside))
+  lines = [Line.back(hour)] + looks + [Line.choose(true), Line.back(none), Line.choose(false)]
+  with_program(() => expect_transcript(373, lines, given))
 }
 
 test "`--answers` needs a seed, and one to nine numbers of choices" with scenarios {

@@ -1,6 +1,6 @@
 // Tells the story as lines of text.
 import ./feelings { Fact }
-import ./hours
+import ./hours { Hour }
 import ./people { Person }
 import ./prose { capitalized, listed, paragraph, paragraphs }
 import ./reading { Reading }
@@ -120,7 +120,7 @@ fn fill_from(fact: Fact, template: Str) -> Text {
 
 pub fn prompt(turn: Turn) -> Text {
   numbers = turn.casting.scene.choices.size
-  "Type {listed(List.filled_by(numbers, at => "{at + 1}"), "or")}. (Or who, map, story, help or quit.)"
+  "Type {listed(List.filled_by(numbers, at => "{at + 1}"), "or")}. (Or who, map, story, back, help or quit.)"
 }
 
 // What comes of a decision, and how the kite leaves for the next scene, if there is one.
@@ -134,6 +134,10 @@ pub fn aftermath(decision: Decision, next: Turn?) -> List<Text> {
   flight += " You send the yellow kite up again. {hours.cutting(turn.hour)}"
   if next is some(coming) { flight += " {drift(coming)}" }
   [""] + paragraphs(turn.tell(decision.choice().outcome)) + paragraphs(flight)
+}
+
+pub fn winding_in(hour: Hour) -> List<Text> {
+  ["", "You wind in the string, and it's {hour.clock} again.", ""]
 }
 
 fn weather(before: Wind, now: Wind) -> Text {

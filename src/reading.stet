@@ -1,10 +1,17 @@
 // One run of the program: the reader's way through the day that a seed gives.
+import ./hours { Hour }
 import ./library
 import ./story { Story }
 
-pub type Reading { pub readonly seed: Int, pub readonly day: Story }
+pub type Reading {
+  pub readonly seed: Int,
+  pub readonly day: Story,
+  past: List<Story>,  // The day as it was before each standing decision, down to its rng.
+}
 
-pub fn Reading.new(seed: Int) -> Reading { Reading { seed, day: Story(library.all, seed) } }
+pub fn Reading.new(seed: Int) -> Reading {
+  Reading { seed, day: Story(library.all, seed), past: [] }
+}
 
 // Starts with these answers given, one digit for each hour. Returns none if there are no digits,
 // or one isn't the number of a choice that's waiting.
@@ -33,5 +40,14 @@ pub fn Reading.answers(self) -> Text {
 pub fn Reading.decide(edit self, picked: Size) {
   require @day.current is some(turn) and picked < turn.casting.scene.choices.size
 
+  @past.push(@day)
   @day.decide(picked)
+}
+
+// Takes back this hour's decision, and all later ones.
+pub fn Reading.back_to(edit self, hour: Hour) {
+  require Int(hour) < @day.decisions.size
+
+  @day = @past[Int(hour)]
+  @past.truncate(Int(hour))
 }

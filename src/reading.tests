@@ -8,3 +8,18 @@ test "it takes one to nine digits, each the number of a choice" {
   expect Reading.resume(14, each("1", "2", "121121221")) is not none
   expect Reading.resume(14, each("", "0", "3", "123", "1 2", "+1", "1:", "١", "1211212211")) is none
 }
+
+test "after going back, the day is that of the standing answers alone" (seed: Int, hour: Hour) {
+  var reading = Reading.resume(seed, "121121221") else panic("each scene has two choices")
+  var fresh = Story(library.all, seed)
+  for decision in reading.day.decisions[..Int(hour)] { fresh.decide(decision.picked) }
+  reading.back_to(hour)
+  loop {
+    day = reading.day
+    expect day.decisions == fresh.decisions and day.current == fresh.current
+    expect day.neighborhood == fresh.neighborhood
+    if day.current is none { break }
+    reading.decide(1)
+    fresh.decide(1)
+  }
+}

@@ -3,7 +3,7 @@
 import ./asides
 import ./epilogue
 import ./feelings { Fact }
-import ./hours
+import ./hours { Hour }
 import ./library
 import ./people { Person }
 import ./roofs { Roof }
@@ -13,11 +13,24 @@ import ./story { Story, Turn }
 pub data Answer { asides: List<Aside>, is_second: Bool }
 pub type Aside = who | map | story | help | nonsense
 
-pub fn typed(answers: [Answer]) -> Text {
+// Any one line. A Bool picks the second choice.
+pub type Line = choose(Bool) | look(Aside) | back(Hour?)
+
+pub fn lines_of(answers: [Answer]) -> List<Line> {
+  answers.flat_map(answer => {
+    answer.asides.map(aside => Line.look(aside)) + [Line.choose(answer.is_second)]
+  })
+}
+
+pub fn typed(lines: [Line]) -> Text {
   var input = ""
-  for answer in answers {
-    for aside in answer.asides { input += "{aside}\n" }
-    input += if answer.is_second { "2\n" } else { "1\n" }
+  for line in lines {
+    input += match line {
+      :choose(is_second) => if is_second { "2\n" } else { "1\n" }
+      :look(aside) => "{aside}\n"
+      :back(none) => "back\n"
+      :back(some(hour)) => "back {hour}\n"
+    }
   }
 
   input
@@ -66,8 +79,8 @@ fn Run.story(self) -> List<Text> {
 }
 
 // The blocks that the program should print, if `--answers` has the `given` digits, or is left out
-// for none, and the input ends after these answers.
-pub fn expected(seed: Int, given: Str, answers: [Answer]) -> List<Text> {
+// for none, and the input ends after these lines.
+pub fn expected(seed: Int, given: Str, lines: [Line]) -> List<Text> {
   var run = fresh_run(seed, given)
   var told: List<Text> = [
     "FOLLOW THE CUT KITE",
@@ -79,35 +92,68 @@ pub fn expected(seed: Int, given: Str, answers: [Answer]) -> List<Text> {
     [run.bullets()]
   }
 
-  while copy run.day.current is some(turn) {
-    told += scene(turn, run.shown, run.credits) + [prompt(turn)]
-    answer = answers.get(run.digits.size - given.size) else {
-      run.shown.push(turn)
-      told.push("The day goes on without you.")
-      break
+  told += run.arrival()
+  for line in lines {
+    turn = copy run.day.current else break
+    match line {
+      :choose(is_second) => {
+        picked = if is_second { 1 } else { 0 }
+        run.answer(picked)
+        told.push(worded(turn.casting.scene.choices[picked].outcome, turn))
+        told += [flight(turn, run.day.current)] + run.arrival()
+      }
+      :look(aside) => look(aside, turn, run, edit told)
+      :back(hour) => told += go_back(hour, edit run)
     }
-
-    for aside in answer.asides { look(aside, turn, run, edit told) }
-    picked = if answer.is_second { 1 } else { 0 }
-    run.answer(picked)
-    told += [
-      worded(turn.casting.scene.choices[picked].outcome, turn),
-      flight(turn, run.day.current),
-    ]
   }
 
-  told += dusk(run.shown, run.credits, run.day.neighborhood.facts)
-  told.push("To live this day again and choose differently, run with --seed {seed}.")
-  if run.digits != "" { told.push(run.place()) }
+  if run.day.current is some(turn) {
+    told += ["The day goes on without you."] + run.evening(run.shown + [turn])
+  }
+
   blocks(told.join("\n\n"))
 }
+
+// The waiting scene and its question, or dusk.
+fn Run.arrival(self) -> List<Text> {
+  turn = @day.current else return @evening(@shown)
+  scene(turn, @shown, @credits) + [prompt(turn)]
+}
+
+fn Run.evening(self, shown: [Turn]) -> List<Text> {
+  var told = dusk(shown, @credits, @day.neighborhood.facts)
+  told.push("To live this day again and choose differently, run with --seed {@seed}.")
+  if @digits != "" { told.push(@place()) }
+  told
+}
+
+// Going back is starting again, and typing only the answers that stand.
+fn go_back(hour: Hour?, edit run: Run) -> List<Text> {
+  question = prompt(run.day.current else panic("it's dusk"))
+  if run.digits == "" { return ["You haven't decided anything yet.", question] }
+
+  kept = hour.map(named => Int(named)) else (run.digits.size - 1)
+  if kept >= run.digits.size {
+    others = hour_words[..run.digits.size - 1].join(", ")
+    last = hour_words[run.digits.size - 1]
+    return ["You can go back to {others}{if others == "" { "" } else { " or " }}{last}.", question]
+  }
+
+  run = fresh_run(run.seed, run.digits[..kept])
+  clock = if kept == 3 { "noon" } else { "{hour_words[kept]} o'clock" }
+  ["You wind in the string, and it's {clock} again."] + run.arrival()
+}
+
+const hour_words: List<Text> = [
+  "nine", "ten", "eleven", "noon", "one", "two", "three", "four", "five",
+]
 
 data Credit { lead: Person, sentence: Text }
 
 fn prompt(turn: Turn) -> Text {
   last = turn.casting.scene.choices.size
   others = List.filled_by(last - 1, at => "{at + 1}")
-  "Type {others.join(", ")} or {last}. (Or who, map, story, help or quit.)"
+  "Type {others.join(", ")} or {last}. (Or who, map, story, back, help or quit.)"
 }
 
 fn prologue(first: Turn) -> List<Text> {
