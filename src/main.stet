@@ -89,7 +89,9 @@ fn go_back(edit reading: Reading, hour: Hour) {
 // Plays from the waiting scene, if there is one, to the end of the epilogue.
 fn play_to_dusk(edit reading: Reading, edit input: io.Reader) {
   // The reader is asked about the scene that they were just shown.
-  claim before ask(turn, _, _) { last narration.scene(shown, _) returned _ and shown == turn }
+  claim before ask(turn, _, _) {
+    last narration.scene(shown, _, _) returned _ and shown == turn
+  }
 
   // Each decision is the reader's latest answer to the waiting scene, and no answer is lost or used
   // twice.
@@ -109,7 +111,7 @@ fn play_to_dusk(edit reading: Reading, edit input: io.Reader) {
   }
 
   // The flight that's told is the one to the next scene.
-  claim before narration.scene(turn, _) {
+  claim before narration.scene(turn, _, _) {
     if ask.calls.size == 0 {
       (old reading).day.current == turn
     } else {
@@ -126,12 +128,12 @@ fn play_to_dusk(edit reading: Reading, edit input: io.Reader) {
   claim if succeeds { epilogue.lines.calls.size == 1 }
 
   // All that's told is printed.
-  claim after narration.scene(_, _) returned told { print(told) called }
+  claim after narration.scene(_, _, _) returned told { print(told) called }
   claim after narration.aftermath(_, _) returned told { print(told) called }
   claim after epilogue.lines(_) returned told { print(told) called }
 
   while reading.day.current is some(turn) {
-    print(narration.scene(turn, reading.day.decisions))
+    print(narration.scene(turn, reading.day.decisions, reading.tried()))
     move = ask(turn, reading, edit input) else break
     match move {
       :choose(picked) => {

@@ -44,11 +44,12 @@ fn drift(turn: Turn) -> Text {
   "Away it drifts, from the {turn.from.family} roof to the {turn.casting.roof.family} roof."
 }
 
-// The scene as far as its choices. `earlier` is every decision so far.
-pub fn scene(turn: Turn, earlier: [Decision]) -> List<Text> {
+// The scene as far as its choices. `earlier` is every decision so far, and `tried` has the
+// choices to mark.
+pub fn scene(turn: Turn, earlier: [Decision], tried: [Size] = []) -> List<Text> {
   proved require are_caused_within(turn.grounds, earlier.size)
   claim never panics except [prose.fill]
-  claim result.last_items(menu(turn).size + 1) == menu(turn) + [""]
+  claim result.last_items(menu(turn, tried).size + 1) == menu(turn, tried) + [""]
 
   var lines = heading("{capitalized(turn.hour.clock)}: {turn.casting.scene.title}")
   lines += paragraphs("{hours.sky(turn.hour)} Here comes the kite. {hours.catching(turn.hour)}")
@@ -57,19 +58,21 @@ pub fn scene(turn: Turn, earlier: [Decision]) -> List<Text> {
     lines += paragraphs("({recollection(earlier[cause])})")
   }
 
-  lines + paragraphs(turn.tell(turn.casting.scene.passage)) + menu(turn) + [""]
+  lines + paragraphs(turn.tell(turn.casting.scene.passage)) + menu(turn, tried) + [""]
 }
 
-fn menu(turn: Turn) -> List<Text> {
-  // Every choice is listed, beside the number that picks it.
+fn menu(turn: Turn, tried: [Size]) -> List<Text> {
+  // Every choice is listed, beside the number that picks it, and marked if it has been tried.
   spec choices = turn.casting.scene.choices
   claim result == range_list(0, choices.size).flat_map(picked => {
-    paragraph(turn.tell(choices[picked].label), "  {picked + 1}. ")
+    label = turn.tell(choices[picked].label)
+    paragraph(if tried.has(picked) { "{label} (tried)" } else { label }, "  {picked + 1}. ")
   })
 
   var lines = List<Text>()
   for at, choice in turn.casting.scene.choices {
-    lines += paragraph(turn.tell(choice.label), "  {at + 1}. ")
+    label = turn.tell(choice.label)
+    lines += paragraph(if tried.has(at) { "{label} (tried)" } else { label }, "  {at + 1}. ")
   }
 
   lines

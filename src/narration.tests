@@ -46,3 +46,10 @@ test "the reader is told of the wind that carries the kite, and of both roofs" {
   expect told.ends_with("from the Shah roof to the Soni roof.")
   expect joined(aftermath(decision, none)).contains("The wind holds, blowing toward the east.")
 }
+
+test "the mark of a tried choice wraps with its label" {
+  var turn = turn_with([:rupa])
+  turn.casting.scene.choices[1].label = "Wait. ".repeat(12).trim_end()
+  expect menu(turn, [1]) == ["  1. Wait.", "  2. " + "Wait. ".repeat(12).trim_end(), "     (tried)"]
+  expect menu(turn, [0])[0] == "  1. Wait. (tried)"
+}

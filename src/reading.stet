@@ -7,10 +7,12 @@ pub type Reading {
   pub readonly seed: Int,
   pub readonly day: Story,
   past: List<Story>,  // The day as it was before each standing decision, down to its rng.
+  // Each decision ever made, as the picks from dawn up to and including it.
+  paths: Set<List<Size>>,
 }
 
 pub fn Reading.new(seed: Int) -> Reading {
-  Reading { seed, day: Story(library.all, seed), past: [] }
+  Reading { seed, day: Story(library.all, seed), past: [], paths: Set() }
 }
 
 // Starts with these answers given, one digit for each hour. Returns none if there are no digits,
@@ -42,6 +44,16 @@ pub fn Reading.decide(edit self, picked: Size) {
 
   @past.push(@day)
   @day.decide(picked)
+  @paths.add(@picks())
+}
+
+fn Reading.picks(self) -> List<Size> { @day.decisions.map(decision => decision.picked) }
+
+// Which of the waiting scene's choices have been picked before, after the same earlier answers.
+pub fn Reading.tried(self) -> List<Size> {
+  turn = @day.current else return []
+  choices = List.filled_by(turn.casting.scene.choices.size, picked => Size(picked))
+  choices.filter(picked => @paths.has(@picks() + [picked]))
 }
 
 // Takes back this hour's decision, and all later ones.

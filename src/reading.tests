@@ -23,3 +23,16 @@ test "after going back, the day is that of the standing answers alone" (seed: In
     fresh.decide(1)
   }
 }
+
+test "a choice is tried only after the same earlier answers, and stays tried" {
+  var reading = Reading.resume(373, "11") else panic("each scene has two choices")
+  expect reading.tried().is_empty()
+  reading.back_to(:nine)
+  expect reading.tried() == [0]
+  reading.decide(1)
+  expect reading.tried().is_empty()
+  reading.back_to(:nine)
+  expect reading.tried() == [0, 1]
+  reading.decide(0)
+  expect reading.tried() == [0]
+}

@@ -50,6 +50,7 @@ data Run {
   digits: Text = "",
   shown: List<Turn> = [],
   credits: List<Credit> = [],
+  abandoned: List<Text> = [],  // The digits that stood each time that the reader went back.
 }
 
 fn fresh_run(seed: Int, digits: Str) -> Run {
@@ -117,7 +118,13 @@ pub fn expected(seed: Int, given: Str, lines: [Line]) -> List<Text> {
 // The waiting scene and its question, or dusk.
 fn Run.arrival(self) -> List<Text> {
   turn = @day.current else return @evening(@shown)
-  scene(turn, @shown, @credits) + [prompt(turn)]
+  var menu = ""
+  for at, choice in turn.casting.scene.choices {
+    menu += "{at + 1}. {choice.label} "
+    if @abandoned.any(path => path.starts_with("{@digits}{at + 1}")) { menu += "(tried) " }
+  }
+
+  scene(turn, @shown, @credits) + [worded(menu, turn), prompt(turn)]
 }
 
 fn Run.evening(self, shown: [Turn]) -> List<Text> {
@@ -139,7 +146,7 @@ fn go_back(hour: Hour?, edit run: Run) -> List<Text> {
     return ["You can go back to {others}{if others == "" { "" } else { " or " }}{last}.", question]
   }
 
-  run = fresh_run(run.seed, run.digits[..kept])
+  run = Run { ..fresh_run(run.seed, run.digits[..kept]), abandoned: run.abandoned + [run.digits] }
   clock = if kept == 3 { "noon" } else { "{hour_words[kept]} o'clock" }
   ["You wind in the string, and it's {clock} again."] + run.arrival()
 }
@@ -185,9 +192,7 @@ fn scene(turn: Turn, shown: [Turn], credits: [Credit]) -> List<Text> {
     }
   }
 
-  var menu = ""
-  for at, choice in script.choices { menu += "{at + 1}. {choice.label} " }
-  told + [worded(script.passage, turn), worded(menu, turn)]
+  told + [worded(script.passage, turn)]
 }
 
 fn cast_list(turn: Turn, shown: [Turn]) -> Text {
