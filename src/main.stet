@@ -81,6 +81,23 @@ fn ask(turn: Turn, reading: Reading, edit input: io.Reader) -> Move? {
   }
 }
 
+// Reads until the reader goes back, and returns the hour. Returns none if they have finished.
+fn ask_at_dusk(reading: Reading, edit input: io.Reader) -> Hour? {
+  Console.print("")
+  loop {
+    Console.print(narration.dusk_prompt)
+    line = try input.read_line()
+    match commands.parse(line, 0) {
+      :story => print(asides.story_so_far(reading))
+      :back(destination) => {
+        if destination.hour(reading.day.decisions.size) is some(hour) { return hour }
+        print(asides.hours_behind(reading.day.decisions))
+      }
+      :choose(_) | :who | :map | :help | :quit | :unknown => return none
+    }
+  }
+}
+
 fn go_back(edit reading: Reading, hour: Hour) {
   reading.back_to(hour)
   print(narration.winding_in(hour))
@@ -169,7 +186,12 @@ fn play(take reading: Reading) {
   }
 
   var input = io.stdin()
-  play_to_dusk(edit reading, edit input)
+  loop {
+    play_to_dusk(edit reading, edit input)
+    if reading.day.current is not none { return }  // The reader left early.
+    hour = ask_at_dusk(reading, edit input) else return
+    go_back(edit reading, hour)
+  }
 }
 
 fn main() -> u8 {

@@ -135,6 +135,39 @@ test "every word matches if the reader goes back from any hour to any other" wit
   with_program(() => expect_transcript(373, lines, given))
 }
 
+const dusk_question = "Type story or back, or press Enter to finish.\n"
+
+test "dusk waits for the reader, and a day that goes on again gets a new one" with scenarios {
+  with_program(() => {
+    reader = start_command("--seed 14", has_piped_output: each(false, true))
+    reader.type_text("1\n".repeat(9))
+    expect becomes_true(1s, () => reader.stdout().ends_with("111111111.\n\n" + dusk_question))
+    reader.type_text("back\n2\n")
+    expect becomes_true(1s, () => reader.stdout().ends_with("111111112.\n\n" + dusk_question))
+    expect reader.stdout().count("--- Dusk ") == 2
+    reader.type_text("\n")
+    expect reader.wait_for_exit(1s) == 0
+  })
+}
+
+test "at dusk, any line but `story` or `back` finishes, like the end of the input" with scenarios {
+  line = each("", "1", "who", "map", "help", "quit", "story noon", "backs")
+  with_program(() => {
+    day = run_command("--seed 14 --answers 121121221", input: "{line}\nback\n")
+    expect day.exit_code == 0 and day.stdout.ends_with(dusk_question)
+    expect day == run_command("--seed 14 --answers 121121221")
+  })
+}
+
+test "a day that's cut short asks nothing, even if it has had a dusk before" with scenarios {
+  input = each("back\nquit\nback\n", "back\n")
+  with_program(() => {
+    told = run_command("--seed 14 --answers 121121221", input: input).stdout
+    expect told.ends_with("run with --seed 14 --answers 12112122.\n")
+    expect told.count(dusk_question) == 1
+  })
+}
+
 test "`--answers` needs a seed, and one to nine numbers of choices" with scenarios {
   arguments = each(
     "--answers 12",

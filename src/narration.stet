@@ -126,6 +126,8 @@ pub fn prompt(turn: Turn) -> Text {
   "Type {listed(List.filled_by(numbers, at => "{at + 1}"), "or")}. (Or who, map, story, back, help or quit.)"
 }
 
+pub const dusk_prompt = "Type story or back, or press Enter to finish."
+
 // What comes of a decision, and how the kite leaves for the next scene, if there is one.
 pub fn aftermath(decision: Decision, next: Turn?) -> List<Text> {
   // It begins with the outcome of the choice that was picked.

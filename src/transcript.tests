@@ -95,16 +95,20 @@ pub fn expected(seed: Int, given: Str, lines: [Line]) -> List<Text> {
 
   told += run.arrival()
   for line in lines {
-    turn = copy run.day.current else break
     match line {
+      :back(hour) => told += go_back(hour, edit run)
+      :look(:story) => told += run.story() + [run.question()]
       :choose(is_second) => {
+        turn = copy run.day.current else break
         picked = if is_second { 1 } else { 0 }
         run.answer(picked)
         told.push(worded(turn.casting.scene.choices[picked].outcome, turn))
         told += [flight(turn, run.day.current)] + run.arrival()
       }
-      :look(aside) => look(aside, turn, run, edit told)
-      :back(hour) => told += go_back(hour, edit run)
+      :look(aside) => {
+        turn = run.day.current else break
+        look(aside, turn, run.day, edit told)
+      }
     }
   }
 
@@ -115,9 +119,9 @@ pub fn expected(seed: Int, given: Str, lines: [Line]) -> List<Text> {
   blocks(told.join("\n\n"))
 }
 
-// The waiting scene and its question, or dusk.
+// The waiting scene or dusk, and its question.
 fn Run.arrival(self) -> List<Text> {
-  turn = @day.current else return @evening(@shown)
+  turn = @day.current else return @evening(@shown) + [@question()]
   var menu = ""
   for at, choice in turn.casting.scene.choices {
     menu += "{at + 1}. {choice.label} "
@@ -125,6 +129,11 @@ fn Run.arrival(self) -> List<Text> {
   }
 
   scene(turn, @shown, @credits) + [worded(menu, turn), prompt(turn)]
+}
+
+fn Run.question(self) -> Text {
+  turn = @day.current else return "Type story or back, or press Enter to finish."
+  prompt(turn)
 }
 
 fn Run.evening(self, shown: [Turn]) -> List<Text> {
@@ -136,7 +145,7 @@ fn Run.evening(self, shown: [Turn]) -> List<Text> {
 
 // Going back is starting again, and typing only the answers that stand.
 fn go_back(hour: Hour?, edit run: Run) -> List<Text> {
-  question = prompt(run.day.current else panic("it's dusk"))
+  question = run.question()
   if run.digits == "" { return ["You haven't decided anything yet.", question] }
 
   kept = hour.map(named => Int(named)) else (run.digits.size - 1)
@@ -207,8 +216,8 @@ fn cast_list(turn: Turn, shown: [Turn]) -> Text {
   text
 }
 
-fn look(aside: Aside, turn: Turn, run: Run, edit told: List<Text>) {
-  (roof, day) = (turn.casting.roof, run.day)
+fn look(aside: Aside, turn: Turn, day: Story, edit told: List<Text>) {
+  roof = turn.casting.roof
   match aside {
     :who => {
       present =
@@ -223,7 +232,7 @@ fn look(aside: Aside, turn: Turn, run: Run, edit told: List<Text>) {
           + "{turn.from.family} roof, on a wind blowing toward the {turn.wind.toward}."
       )
     }
-    :story => told += run.story()
+    :story => panic("`expected` tells the story, since dusk takes it too")
     :help => told.push(asides.help().join(" "))
     :nonsense => {
       told[told.size - 1] += " {prompt(turn)}"
