@@ -39,3 +39,23 @@ seed=$(sed -n '3s/^(To come back to this day, run with --seed \(.*\)\.)$/\1/p' b
 [ -n "$seed" ]
 "$PROGRAM" --seed "$seed" < /dev/null > day
 head -n "$(wc -l < broken)" day | cmp - broken
+
+# An endless pipe of answers still ends at dusk, and the place printed there leads to the same dusk.
+yes 1 | "$PROGRAM" --seed -9223372036854775808 > day
+place=$(sed -n 's/^run with \(--seed .* --answers .*\)\.$/\1/p' day)
+"$PROGRAM" $place < /dev/null > resumed
+[ "$(scenes resumed)" = 0 ]
+[ "$(sed -n '/^--- Dusk/,$p' resumed)" = "$(sed -n '/^--- Dusk/,$p' day)" ]
+
+# Going back 5,000 times, and a `back` with 50 MB of words, leave the day of the standing answers.
+{
+  yes '1
+2
+back four' | head -n 15000
+  printf 'back '
+  yes to | head -c 50000000 | tr '\n' ' '
+  printf '\n1\n1\n'
+} | "$PROGRAM" --seed -9223372036854775808 --answers 1111111 > wandering
+[ "$(grep -c '^You wind in the string' wandering)" = 5000 ]
+[ "$(grep -c '^You can go back to' wandering)" = 1 ]
+[ "$(tail -n 30 wandering)" = "$(tail -n 30 day)" ]
