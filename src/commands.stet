@@ -8,6 +8,12 @@ pub type Destination = latest | at(Hour) | elsewhere
 
 // The hour to go back to, if it has one of the decisions that stand.
 pub fn Destination.hour(self, decision_count: Size) -> Hour? {
+  claim every hour: Hour {
+    (result == hour)
+      == (Int(hour) < decision_count
+        and (self == :at(hour) or (self is :latest and Int(hour) + 1 == decision_count)))
+  }
+
   match self {
     :latest => Hour.all.get(decision_count - 1)
     :at(hour) if Int(hour) < decision_count => hour

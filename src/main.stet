@@ -7,7 +7,7 @@ import ./epilogue
 import ./hours { Hour }
 import ./library
 import ./narration
-import ./reading { Reading }
+import ./reading { Reading, spells }
 import ./story { Story, Turn }
 
 // Follow one kite from roof to roof, and make a decision for each person who catches it.
@@ -29,6 +29,11 @@ fn print(lines: [Text]) {
 // What takes the reader out of a scene.
 type Move = choose(Size) | back_to(Hour)
 
+spec fn was_told_to_go_back(reading: Reading, hour: Hour) -> Bool {
+  last commands.parse(_, _) returned :back(destination)
+    and destination.hour(reading.day.decisions.size) == hour
+}
+
 // Reads until the reader picks a choice or goes back. Returns none if they quit, or the input ends.
 fn ask(turn: Turn, reading: Reading, edit input: io.Reader) -> Move? {
   // The choice that it returns is the one on the line that it has just read.
@@ -36,6 +41,11 @@ fn ask(turn: Turn, reading: Reading, edit input: io.Reader) -> Move? {
     picked < turn.casting.scene.choices.size
       and last io.Reader.read_line(_, _) returned some(line)
       and commands.parse(line, turn.casting.scene.choices.size) == :choose(picked)
+  }
+
+  // So is the hour, and a decision stands there.
+  claim if succeeds and result is some(:back_to(hour)) {
+    Int(hour) < reading.day.decisions.size and was_told_to_go_back(reading, hour)
   }
 
   // A choice is never ignored, and only the reader can cut the day short.
@@ -83,6 +93,20 @@ fn ask(turn: Turn, reading: Reading, edit input: io.Reader) -> Move? {
 
 // Reads until the reader goes back, and returns the hour. Returns none if they have finished.
 fn ask_at_dusk(reading: Reading, edit input: io.Reader) -> Hour? {
+  claim if succeeds and result is some(hour) {
+    Int(hour) < reading.day.decisions.size and was_told_to_go_back(reading, hour)
+  }
+
+  claim before commands.parse(typed, _) {
+    last io.Reader.read_line(_, _) returned some(line) and typed == line
+  }
+
+  // It asks again only after `story` or `back`, so that an endless pipe of answers ends.
+  claim before io.Reader.read_line(_, _) {
+    commands.parse.calls.size == io.Reader.read_line.calls.size
+      and every commands.parse(_, _) returned command { command is :story | :back(_) }
+  }
+
   Console.print("")
   loop {
     Console.print(narration.dusk_prompt)
@@ -99,8 +123,19 @@ fn ask_at_dusk(reading: Reading, edit input: io.Reader) -> Hour? {
 }
 
 fn go_back(edit reading: Reading, hour: Hour) {
+  require Int(hour) < reading.day.decisions.size
+  claim reading.day.decisions == (old reading).day.decisions[..Int(hour)]
+
   reading.back_to(hour)
   print(narration.winding_in(hour))
+}
+
+// The reader's latest move was told as leading to this scene.
+spec fn leads_to(turn: Turn) -> Bool {
+  (last ask(_, _, _) returned some(:choose(_))
+      and last narration.aftermath(_, next) returned _
+      and next == turn)
+    or (last ask(_, _, _) returned some(:back_to(hour)) and hour == turn.hour)
 }
 
 // Plays from the waiting scene, if there is one, to the end of the epilogue.
@@ -120,6 +155,15 @@ fn play_to_dusk(edit reading: Reading, edit input: io.Reader) {
     Story.decide.calls.size + go_back.calls.size + 1 == ask.calls.size
   }
 
+  claim before ask(_, _, _) {
+    Story.decide.calls.size + go_back.calls.size == ask.calls.size
+  }
+
+  // A decision is taken back only when the reader has just asked for that.
+  claim before Reading.back_to(_, hour) {
+    last ask(_, _, _) returned some(:back_to(asked)) and asked == hour
+  }
+
   // The outcome that's told is that of the answer.
   claim before narration.aftermath(decision, _) {
     last ask(turn, _, _) returned some(:choose(answer))
@@ -127,18 +171,16 @@ fn play_to_dusk(edit reading: Reading, edit input: io.Reader) {
       and decision.picked == answer
   }
 
-  // The flight that's told is the one to the next scene.
+  // The flight that's told is the one to the next scene, unless the reader went back to it.
   claim before narration.scene(turn, _, _) {
-    if ask.calls.size == 0 {
-      (old reading).day.current == turn
-    } else {
-      last narration.aftermath(_, next) returned _ and next == turn
-    }
+    if ask.calls.size == 0 { (old reading).day.current == turn } else { leads_to(turn) }
   }
 
   // There's one epilogue, of the whole day. It comes early only if the reader leaves.
+  claim every epilogue.lines(day) returned _ { identical(day, reading.day) }
   claim before epilogue.lines(day) {
-    day.decisions.size == (old reading).day.decisions.size + Story.decide.calls.size
+    go_back called
+      or day.decisions.size == (old reading).day.decisions.size + Story.decide.calls.size
   }
 
   claim before epilogue.lines(day) { day.current is none or last ask(_, _, _) returned none }
@@ -150,6 +192,13 @@ fn play_to_dusk(edit reading: Reading, edit input: io.Reader) {
   claim after epilogue.lines(_) returned told { print(told) called }
 
   while reading.day.current is some(turn) {
+    invariant Story.decide.calls.size + go_back.calls.size == ask.calls.size
+    invariant go_back called
+      or reading.day.decisions.size == (old reading).day.decisions.size + Story.decide.calls.size
+    invariant if reading.day.current is some(waiting) {
+      if ask.calls.size == 0 { (old reading).day.current == waiting } else { leads_to(waiting) }
+    }
+
     print(narration.scene(turn, reading.day.decisions, reading.tried()))
     move = ask(turn, reading, edit input) else break
     match move {
@@ -175,6 +224,23 @@ fn play(take reading: Reading) {
     any print(told) returned _ { told.has(narration.way_back(reading.seed)) }
   }
 
+  claim before ask_at_dusk(_, _) {
+    any print(told) returned _ { told.has(narration.way_back(reading.seed)) }
+  }
+
+  // Each stretch of the day ends in an epilogue, and only a whole day's is followed by a question.
+  claim if succeeds { play_to_dusk returned _ }
+  claim before ask_at_dusk(finished, _) { finished.day.decisions.size == Hour.all.size }
+  claim before play_to_dusk(_, _) { play_to_dusk.calls.size == ask_at_dusk.calls.size }
+
+  // From dusk, the day goes back to the hour that the reader named. It's never begun again.
+  claim before play_to_dusk(resumed, _) {
+    ask_at_dusk never called
+      or (last ask_at_dusk(_, _) returned some(hour) and resumed.day.decisions.size == Int(hour))
+  }
+
+  claim never uses Story.new
+
   // The flight that the prologue tells is the one to the first scene.
   claim before narration.prologue(first) { reading.day.current == first }
 
@@ -199,6 +265,14 @@ fn main() -> u8 {
     scenes == library.all
       and last cli.read<Options> returned options
       and (options.seed is none or options.seed == day_seed)
+  }
+
+  // The day that's played is the one of that seed, with just the answers that were given.
+  claim before play(start) {
+    last Story.new(_, day_seed) returned _
+      and start.seed == day_seed
+      and last cli.read<Options> returned options
+      and spells((options.answers else "").bytes, start.day.decisions)
   }
 
   options = cli.read<Options>("cut-kite") catch e { return cli.report(e) }

@@ -1,7 +1,7 @@
 // One run of the program: the reader's way through the day that a seed gives.
 import ./hours { Hour }
 import ./library
-import ./story { Story }
+import ./story { Decision, Story }
 
 pub type Reading {
   pub readonly seed: Int,
@@ -10,18 +10,64 @@ pub type Reading {
   // Each decision ever made, as the picks from dawn up to and including it.
   paths: Set<List<Size>>,
 }
+  // However the reader got here, the day came from the seed's dawn by the standing answers alone.
+  claim @past.size == @day.decisions.size
+  claim identical(dawn(@seed), some(day_before(0, @past, @day)))
+  claim every at, earlier in @past {
+    earlier.decisions == @day.decisions[..at]
+      and earlier.current == @day.decisions[at].turn
+      and identical(
+        decided(earlier, @day.decisions[at].picked),
+        some(day_before(at + 1, @past, @day)),
+      )
+  }
+
+spec fn day_before(hour: Int, past: [Story], day: Story) -> Story { past.get(hour) else day }
+
+// These two are for claims, which can't call a method that edits.
+fn dawn(seed: Int) -> Story? { Story(library.all, seed) }
+
+fn decided(day: Story, picked: Size) -> Story? {
+  turn = try day.current
+  if picked >= turn.casting.scene.choices.size { return none }
+  var later = copy day
+  later.decide(picked)
+  later
+}
 
 pub fn Reading.new(seed: Int) -> Reading {
+  claim never panics
+  claim result.seed == seed and result.day.decisions.is_empty() and result.paths.is_empty()
+
   Reading { seed, day: Story(library.all, seed), past: [], paths: Set() }
 }
 
 // Starts with these answers given, one digit for each hour. Returns none if there are no digits,
 // or one isn't the number of a choice that's waiting.
 pub fn Reading.resume(seed: Int, answers: [u8]) -> Reading? {
+  claim never panics except [prose.fill]
+  claim if result is some(reading) {
+    reading.seed == seed and answers.size >= 1 and spells(answers, reading.day.decisions)
+  }
+
+  // Any point that can be reached is found again from its answers.
+  claim every other: Reading {
+    if other.seed == seed and answers.size >= 1 and spells(answers, other.day.decisions) {
+      result is some(reading) and identical(reading.day, other.day)
+    }
+  }
+
   if answers.is_empty() { return none }
 
   var reading = Reading(seed)
-  for digit in answers {
+  for at, digit in answers {
+    invariant reading.seed == seed and spells(answers[..at], reading.day.decisions)
+    invariant every other: Reading {
+      if other.seed == seed and spells(answers, other.day.decisions) {
+        identical(reading.day, day_before(at, other.past, other.day))
+      }
+    }
+
     turn = try reading.day.current
     picked = Int(digit) - '1'
     if not 0 <= picked < turn.casting.scene.choices.size { return none }
@@ -31,8 +77,16 @@ pub fn Reading.resume(seed: Int, answers: [u8]) -> Reading? {
   reading
 }
 
+// There's one digit for each decision, in order, and it's the number that picks that choice.
+pub spec fn spells(digits: [u8], decisions: [Decision]) -> Bool {
+  digits.size == decisions.size
+    and every at, decision in decisions { digits[at] == '1' + decision.picked }
+}
+
 // The standing answers, as `resume` takes them.
 pub fn Reading.answers(self) -> Text {
+  claim spells(result.bytes, @day.decisions)
+
   var digits = ""
   for decision in @day.decisions { digits.push(u8('1' + decision.picked)) }
   digits
@@ -41,6 +95,15 @@ pub fn Reading.answers(self) -> Text {
 // Takes one of the waiting scene's choices, counting from 0.
 pub fn Reading.decide(edit self, picked: Size) {
   require @day.current is some(turn) and picked < turn.casting.scene.choices.size
+
+  claim @seed == old @seed and identical(decided(old @day, picked), some(@day))
+  claim old @day.current is some(turn)
+    and @day.decisions == old @day.decisions + [Decision { turn, picked }]
+
+  // This choice is now tried, and no other mark comes or goes.
+  claim every path: List<Size> {
+    @paths.has(path) == ((old @paths).has(path) or path == @picks())
+  }
 
   @past.push(@day)
   @day.decide(picked)
@@ -51,6 +114,13 @@ fn Reading.picks(self) -> List<Size> { @day.decisions.map(decision => decision.p
 
 // Which of the waiting scene's choices have been picked before, after the same earlier answers.
 pub fn Reading.tried(self) -> List<Size> {
+  claim every picked: Size {
+    result.has(picked)
+      == (@day.current is some(turn)
+        and picked < turn.casting.scene.choices.size
+        and @paths.has(@picks() + [picked]))
+  }
+
   turn = @day.current else return []
   choices = List.filled_by(turn.casting.scene.choices.size, picked => Size(picked))
   choices.filter(picked => @paths.has(@picks() + [picked]))
@@ -60,6 +130,33 @@ pub fn Reading.tried(self) -> List<Size> {
 pub fn Reading.back_to(edit self, hour: Hour) {
   require Int(hour) < @day.decisions.size
 
+  // The earlier decisions stand, that hour's scene waits again, and no mark is cleared.
+  claim @day.decisions == (old @day.decisions)[..Int(hour)]
+  claim @day.current == (old @day.decisions)[Int(hour)].turn
+  claim @seed == old @seed and identical(@paths, old @paths)
+
   @day = @past[Int(hour)]
   @past.truncate(Int(hour))
+}
+
+// Nothing that was taken back leaves a trace in the day, and nor does starting from `--answers`.
+pub proof fn only_standing_answers_matter(one: Reading, other: Reading) {
+  require one.seed == other.seed, one.picks() == other.picks()
+  claim identical(one.day, other.day)
+
+  agree_before(one.past.size, one, other)
+}
+
+proof fn agree_before(hour: Size, one: Reading, other: Reading) {
+  require one.seed == other.seed, one.picks() == other.picks(), hour <= one.past.size
+  claim identical(day_before(hour, one.past, one.day), day_before(hour, other.past, other.day))
+
+  if hour > 0 { agree_before(hour - 1, one, other) }
+}
+
+pub proof fn place_leads_back(reading: Reading) {
+  require not reading.day.decisions.is_empty()
+  claim if Reading.resume(reading.seed, reading.answers().bytes) returns found {
+    found is some(resumed) and identical(resumed.day, reading.day)
+  }
 }
