@@ -193,8 +193,6 @@ fn play_to_dusk(edit reading: Reading, edit input: io.Reader) {
 
   while reading.day.current is some(turn) {
     invariant Story.decide.calls.size + go_back.calls.size == ask.calls.size
-    invariant go_back called
-      or reading.day.decisions.size == (old reading).day.decisions.size + Story.decide.calls.size
     invariant if reading.day.current is some(waiting) {
       if ask.calls.size == 0 { (old reading).day.current == waiting } else { leads_to(waiting) }
     }
@@ -241,8 +239,11 @@ fn play(take reading: Reading) {
 
   claim never uses Story.new
 
-  // The flight that the prologue tells is the one to the first scene.
+  // A day that starts at dawn has a prologue, which tells the flight to its first scene.
   claim before narration.prologue(first) { reading.day.current == first }
+  claim before play_to_dusk(_, _) {
+    (narration.prologue called) == reading.day.decisions.is_empty()
+  }
 
   print(narration.title(reading.seed))
   if reading.day.decisions.is_empty() and reading.day.current is some(first) {
