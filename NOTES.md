@@ -76,4 +76,5 @@ None.
 - `--answers` prints the title, the seed's line and the list of decisions, with no prologue or
   outcomes, and then the waiting scene or dusk. Its decisions count as tried, and can be taken back.
 - `--answers` needs `--seed`, and one to nine digits, each the number of a choice. Otherwise nothing
-  of the story is printed, the error names `--answers`, and the status is 2.
+  of the story is printed, the error names `--answers`, and the status is 2. If the seed itself
+  isn't a number, the error names `--seed`.
