@@ -1,7 +1,14 @@
 # Notes
 
 ## Open questions about the spec
-None.
+1. **Should `forward` carry on when a new answer has changed a later scene?** The ticket says that
+   `back ten`, a new answer and `forward` "keeps the rest". But a new answer often brings other
+   scenes or people. With seed 1, answering 1 at nine leads to The Back of the Calendar, and 2 leads
+   to The Shoebox. Giving the old number there would credit me with a decision that I never made, in
+   a scene that I may never have seen, against SPEC.md and rules 3, 5 and 6. So `forward` stops at
+   the first such hour, and its scene waits for me.
+2. **Should it then try an older decision of that hour?** It doesn't, even if one was made in the
+   scene that's waiting, since the ticket says to use the one that I took back last.
 
 ## Rules that must always hold
 1. Nobody plays two roles in a scene, and everyone in it is on that roof and fits their role.
@@ -9,17 +16,19 @@ None.
 3. Whoever catches the kite is who I play, for one decision, and the choice that I type is the one
    that happens.
 4. If the story can pick up something that I set in motion, it does.
-5. The epilogue and `story` mention each standing decision once, and none that I didn't make or
-   took back.
+5. The epilogue and `story` mention each standing decision once, and none that I didn't make, or
+   took back and haven't put back.
 6. The epilogue visits every household that I met, and no other.
 7. The story never gets stuck before dusk.
 8. A seed and a list of answers give the same flights, scenes, casts and decisions as before.
 9. Dusk tells a new shared feeling under each person's house, unless that person already held it.
 10. The seed shown at the start replays that day.
-11. However I reached a point, by going back or by `--answers`, the winds, scenes, casts, `who`,
-    `map` and epilogue from there are those of typing only the standing answers into a fresh run of
-    that seed.
+11. However I reached a point, by going back or forward or by `--answers`, the winds, scenes, casts,
+    `who`, `map` and epilogue from there are those of typing only the standing answers into a fresh
+    run of that seed.
 12. Running with the place that's printed brings me to that same point.
+13. Straight after a `back` that took decisions back, `forward` puts every one of them back.
+14. `forward` never changes a decision that stands.
 
 ## Other rules that a reader would notice
 - "Downwind" is up to 45 degrees to either side of the wind. At the edge of the neighborhood the
@@ -68,11 +77,22 @@ None.
 - `back` takes an hour in one word, with or without "to". Any other words, such as "back 2", "back
   to" or "back ten o'clock", or an hour with no standing decision, change nothing. The reply lists
   the hours that have one, or is "You haven't decided anything yet."
+- `forward`, or `f`, puts back the waiting hour's decision and then each later hour's, using the one
+  that was taken back last at that hour in this run. They stand again, count as tried, and can be
+  taken back again, and their people have been met. With more words after it, it isn't a command.
+- A decision is put back only into the scene that it was made in: the same people in the same roles,
+  with the same words for the passage and for that choice. The roof, the wind and what the scene
+  recalls may differ. `forward` stops at the first hour that has no such decision. Those that it
+  didn't reach are kept for a later `forward`.
+- Going forward says which hour it has come to, or that it's dusk, and lists what it put back, oldest
+  first, with dusk's bullets and words, and no outcomes or flights. Then it shows the waiting scene
+  from its heading, or dusk with its question. If it puts none back, it changes nothing, and says
+  "There's nothing to go forward to." `help` lists it, but the questions don't.
 - A choice is marked "(tried)" if it was picked there in this run, after exactly the same earlier
   answers. The mark wraps with the label, and going back never clears it.
 - After nine decisions, dusk asks for `story` or `back`, and a day that goes on again gets a new
-  dusk. Any other line, even `who` or `help`, or the end of the input, finishes with status 0. A day
-  cut short by `quit` or the end of the input asks nothing.
+  dusk. Any other line, even `who`, `help` or `forward`, or the end of the input, finishes with
+  status 0. A day cut short by `quit` or the end of the input asks nothing.
 - `--answers` prints the title, the seed's line and the list of decisions, with no prologue or
   outcomes, and then the waiting scene or dusk. Its decisions count as tried, and can be taken back.
 - `--answers` needs `--seed`, and one to nine digits, each the number of a choice. Otherwise nothing
