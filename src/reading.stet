@@ -9,6 +9,8 @@ pub type Reading {
   past: List<Story>,  // The day as it was before each standing decision, down to its rng.
   // Each decision ever made, as the picks from dawn up to and including it.
   paths: Set<List<Size>>,
+  // For the waiting hour and each later one, the decision that was taken back there last.
+  pub readonly taken_back: List<Decision>,
 }
   // However the reader got here, the day came from the seed's dawn by the standing answers alone.
   claim @past.size == @day.decisions.size
@@ -39,7 +41,7 @@ pub fn Reading.new(seed: Int) -> Reading {
   claim never panics
   claim result.seed == seed and result.day.decisions.is_empty() and result.paths.is_empty()
 
-  Reading { seed, day: Story(library.all, seed), past: [], paths: Set() }
+  Reading { seed, day: Story(library.all, seed), past: [], paths: Set(), taken_back: [] }
 }
 
 // Starts with these answers given, one digit for each hour. Returns none if there are no digits,
@@ -108,6 +110,7 @@ pub fn Reading.decide(edit self, picked: Size) {
   @past.push(@day)
   @day.decide(picked)
   @paths.add(@picks())
+  if not @taken_back.is_empty() { _ = @taken_back.remove(0) }
 }
 
 fn Reading.picks(self) -> List<Size> { @day.decisions.map(decision => decision.picked) }
@@ -135,8 +138,20 @@ pub fn Reading.back_to(edit self, hour: Hour) {
   claim @day.current == (old @day.decisions)[Int(hour)].turn
   claim @seed == old @seed and identical(@paths, old @paths)
 
+  @taken_back = @day.decisions[Int(hour)..] + @taken_back
   @day = @past[Int(hour)]
   @past.truncate(Int(hour))
+}
+
+// A new answer can change the later scenes, and there an old pick would be a decision that the
+// reader never made.
+pub fn Reading.can_go_forward(self) -> Bool {
+  @day.current is some(turn) and @taken_back.first() is some(decision) and decision.fits(turn)
+}
+
+// Puts back the decisions that were taken back, in order, for as long as they fit.
+pub fn Reading.forward(edit self) {
+  while @can_go_forward() { @decide(@taken_back[0].picked) }
 }
 
 // Nothing that was taken back leaves a trace in the day, and nor does starting from `--answers`.

@@ -32,6 +32,18 @@ pub data Decision { turn: Turn, picked: Size } where picked < turn.casting.scene
 
 pub fn Decision.choice(self) -> read Choice { @turn.casting.scene.choices[@picked] }
 
+// Whether the same pick in this turn would be the same decision: the same people play the same
+// scene, and it's about the same thing as far as the reader is told. The roof and wind may differ.
+pub fn Decision.fits(self, turn: Turn) -> Bool {
+  (scene, choice) = (@turn.casting.scene, @choice())
+  turn.casting.scene == scene
+    and turn.casting.cast == @turn.casting.cast
+    and turn.tell(scene.passage) == @turn.tell(scene.passage)
+    and turn.tell(choice.label) == @turn.tell(choice.label)
+    and turn.tell(choice.outcome) == @turn.tell(choice.outcome)
+    and turn.tell(choice.memory) == @turn.tell(choice.memory)
+}
+
 pub type Story {
   library: Library,
   rng: random.Rng,
