@@ -61,6 +61,8 @@ pub fn hours_behind(decisions: [Decision]) -> List<Text> {
   [""] + paragraphs("You can go back to {listed(names, "or")}.")
 }
 
+pub const nothing_ahead: List<Text> = ["", "There's nothing to go forward to.", ""]
+
 pub fn help() -> List<Text> {
   [
     "",
@@ -69,6 +71,7 @@ pub fn help() -> List<Text> {
     "  map       see the roofs and the wind",
     "  story     see your decisions so far",
     "  back      undo your last decision, or go to an hour: back noon",
+    "  forward   put back the decisions that you took back",
     "  quit      skip to dusk",
     "",
   ]

@@ -1,7 +1,16 @@
 // What the reader can type.
 import ./hours { Hour }
 
-pub type Command = choose(Size) | who | map | story | back(Destination) | help | quit | unknown
+pub type Command =
+  | choose(Size)
+  | who
+  | map
+  | story
+  | back(Destination)
+  | forward
+  | help
+  | quit
+  | unknown
 
 // What follows `back`: nothing, an hour, or any other words.
 pub type Destination = latest | at(Hour) | elsewhere
@@ -42,6 +51,7 @@ pub fn parse(line: [u8], choice_count: Size) -> Command {
     "who" | "w" => :who
     "map" | "m" => :map
     "story" | "s" => :story
+    "forward" | "f" => :forward
     "help" | "h" | "?" => :help
     "quit" | "q" => :quit
     else => :unknown
@@ -76,6 +86,7 @@ test "a command ignores case, and can be shortened to its first letter" {
     ("map", Command.map),
     ("story", Command.story),
     ("back", Command.back(:latest)),
+    ("forward", Command.forward),
     ("help", Command.help),
     ("quit", Command.quit),
   )
@@ -114,6 +125,8 @@ test "anything else decides nothing" {
       "story noon",
       "backnoon",
       "go back",
+      "forward noon",
+      "f 1",
       "99999999999999999999999",
     ),
     2,

@@ -27,14 +27,15 @@ fn print(lines: [Text]) {
 }
 
 // What takes the reader out of a scene.
-type Move = choose(Size) | back_to(Hour)
+type Move = choose(Size) | back_to(Hour) | forward
 
 spec fn was_told_to_go_back(reading: Reading, hour: Hour) -> Bool {
   last commands.parse(_, _) returned :back(destination)
     and destination.hour(reading.day.decisions.size) == hour
 }
 
-// Reads until the reader picks a choice or goes back. Returns none if they quit, or the input ends.
+// Reads until the reader picks a choice, or goes back or forward. Returns none if they quit, or the
+// input ends.
 fn ask(turn: Turn, reading: Reading, edit input: io.Reader) -> Move? {
   // The choice that it returns is the one on the line that it has just read.
   claim if succeeds and result is some(:choose(picked)) {
@@ -84,6 +85,10 @@ fn ask(turn: Turn, reading: Reading, edit input: io.Reader) -> Move? {
         if destination.hour(reading.day.decisions.size) is some(hour) { return :back_to(hour) }
         print(asides.hours_behind(reading.day.decisions))
       }
+      :forward => {
+        if reading.can_go_forward() { return :forward }
+        print(asides.nothing_ahead)
+      }
       :help => print(asides.help())
       :quit => return none
       :unknown => {}
@@ -117,7 +122,7 @@ fn ask_at_dusk(reading: Reading, edit input: io.Reader) -> Hour? {
         if destination.hour(reading.day.decisions.size) is some(hour) { return hour }
         print(asides.hours_behind(reading.day.decisions))
       }
-      :choose(_) | :who | :map | :help | :quit | :unknown => return none
+      :choose(_) | :who | :map | :forward | :help | :quit | :unknown => return none
     }
   }
 }
@@ -128,6 +133,13 @@ fn go_back(edit reading: Reading, hour: Hour) {
 
   reading.back_to(hour)
   print(narration.winding_in(hour))
+}
+
+fn go_forward(edit reading: Reading) {
+  standing = reading.day.decisions.size
+  reading.forward()
+  print(narration.letting_out(reading.day.current))
+  print(asides.recap(reading.day.decisions[standing..]))
 }
 
 // The reader's latest move was told as leading to this scene.
@@ -206,6 +218,7 @@ fn play_to_dusk(edit reading: Reading, edit input: io.Reader) {
         print(narration.aftermath(day.decisions[day.decisions.size - 1], day.current))
       }
       :back_to(hour) => go_back(edit reading, hour)
+      :forward => go_forward(edit reading)
     }
   }
 

@@ -136,6 +136,19 @@ test "every word matches if the reader goes back from any hour to any other" wit
   with_program(() => expect_transcript(373, lines, given))
 }
 
+test "every word matches if the reader changes one decision, and goes forward" (
+  seed: Int,
+  hour: Hour,
+) with scenarios {
+  given = "121121221"
+  was_second = given[Int(hour)] == '2'
+  changing: List<Line> = [:back(hour), :choose(not was_second), :forward, :look(:story)]
+  restoring: List<Line> = [:back(hour), :choose(was_second), :forward]
+  carrying_on: List<Line> = [:choose(true), :forward, :back(none), :forward]
+  lines = changing + each(restoring, carrying_on + restoring)
+  with_program(() => expect_transcript(seed, lines, given))
+}
+
 const dusk_question = "Type story or back, or press Enter to finish.\n"
 
 test "dusk waits for the reader, and a day that goes on again gets a new one" with scenarios {
@@ -152,7 +165,7 @@ test "dusk waits for the reader, and a day that goes on again gets a new one" wi
 }
 
 test "at dusk, any line but `story` or `back` finishes, like the end of the input" with scenarios {
-  line = each("", "1", "who", "map", "help", "quit", "story noon", "backs")
+  line = each("", "1", "who", "map", "forward", "f", "help", "quit", "story noon", "backs")
   with_program(() => {
     day = run_command("--seed 14 --answers 121121221", input: "{line}\nback\n")
     expect day.exit_code == 0 and day.stdout.ends_with(dusk_question)
@@ -349,6 +362,7 @@ test "before any decision, there's no story, no going back and no place" with sc
         map       see the roofs and the wind
         story     see your decisions so far
         back      undo your last decision, or go to an hour: back noon
+        forward   put back the decisions that you took back
         quit      skip to dusk
       """))
     expect told.ends_with(

@@ -145,6 +145,11 @@ pub fn winding_in(hour: Hour) -> List<Text> {
   ["", "You wind in the string, and it's {hour.clock} again.", ""]
 }
 
+// `waiting` is the scene that the reader has come forward to, or none at dusk.
+pub fn letting_out(waiting: Turn?) -> List<Text> {
+  ["", "You let out the string, and it's {waiting?.hour.clock else "dusk"}.", ""]
+}
+
 fn weather(before: Wind, now: Wind) -> Text {
   if now == before { return "The wind holds, blowing toward the {now.toward}." }
   "The wind swings round, and blows toward the {now.toward}."

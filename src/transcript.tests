@@ -14,7 +14,7 @@ pub data Answer { asides: List<Aside>, is_second: Bool }
 pub type Aside = who | map | story | help | nonsense
 
 // Any one line. A Bool picks the second choice.
-pub type Line = choose(Bool) | look(Aside) | back(Hour?)
+pub type Line = choose(Bool) | look(Aside) | back(Hour?) | forward
 
 pub fn lines_of(answers: [Answer]) -> List<Line> {
   answers.flat_map(answer => {
@@ -30,6 +30,7 @@ pub fn typed(lines: [Line]) -> Text {
       :look(aside) => "{aside}\n"
       :back(none) => "back\n"
       :back(some(hour)) => "back {hour}\n"
+      :forward => "forward\n"
     }
   }
 
@@ -51,7 +52,10 @@ data Run {
   shown: List<Turn> = [],
   credits: List<Credit> = [],
   abandoned: List<Text> = [],  // The digits that stood each time that the reader went back.
+  undone: List<Undone> = [],   // Every decision that was ever taken back, in that order.
 }
+
+data Undone { hour: Size, turn: Turn, picked: Size }
 
 fn fresh_run(seed: Int, digits: Str) -> Run {
   var run = Run { seed, day: Story(library.all, seed) }
@@ -97,6 +101,10 @@ pub fn expected(seed: Int, given: Str, lines: [Line]) -> List<Text> {
   for line in lines {
     match line {
       :back(hour) => told += go_back(hour, edit run)
+      :forward => {
+        if run.day.current is none { break }
+        told += go_forward(edit run)
+      }
       :look(:story) => told += run.story() + [run.question()]
       :choose(is_second) => {
         turn = copy run.day.current else break
@@ -155,9 +163,42 @@ fn go_back(hour: Hour?, edit run: Run) -> List<Text> {
     return ["You can go back to {others}{if others == "" { "" } else { " or " }}{last}.", question]
   }
 
-  run = Run { ..fresh_run(run.seed, run.digits[..kept]), abandoned: run.abandoned + [run.digits] }
-  clock = if kept == 3 { "noon" } else { "{hour_words[kept]} o'clock" }
-  ["You wind in the string, and it's {clock} again."] + run.arrival()
+  for at in kept..run.digits.size {
+    run.undone.push(Undone { hour: at, turn: run.shown[at], picked: Int(run.digits[at]) - '1' })
+  }
+
+  abandoned = run.abandoned + [run.digits]
+  run = Run { ..fresh_run(run.seed, run.digits[..kept]), abandoned, undone: run.undone }
+  ["You wind in the string, and it's {clock(kept)} again."] + run.arrival()
+}
+
+// Going forward is typing each hour's last undone answer, while it means what it meant before.
+fn go_forward(edit run: Run) -> List<Text> {
+  start = run.digits.size
+  while run.day.current is some(turn) {
+    undone = run.undone.last_where(each => each.hour == run.digits.size) else break
+    if meaning(turn, undone.picked) != meaning(undone.turn, undone.picked) { break }
+    run.answer(undone.picked)
+  }
+
+  if run.digits.size == start { return ["There's nothing to go forward to.", run.question()] }
+  bullets = run.credits[start..].map(credit => "* {credit.sentence}").join(" ")
+  ["You let out the string, and it's {clock(run.digits.size)}.", bullets] + run.arrival()
+}
+
+fn meaning(turn: Turn, picked: Size) -> Text {
+  script = turn.casting.scene
+  choice = script.choices.get(picked) else return "no such choice"
+  words = [script.title, script.passage, choice.label, choice.outcome, choice.memory]
+  "{turn.casting.cast} {worded(words.join(" / "), turn)}"
+}
+
+fn clock(decision_count: Size) -> Text {
+  match decision_count {
+    3 => "noon"
+    9 => "dusk"
+    else => "{hour_words[decision_count]} o'clock"
+  }
 }
 
 const hour_words: List<Text> = [
