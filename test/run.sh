@@ -59,3 +59,15 @@ back four' | head -n 15000
 [ "$(grep -c '^You wind in the string' wandering)" = 5000 ]
 [ "$(grep -c '^You can go back to' wandering)" = 1 ]
 [ "$(tail -n 30 wandering)" = "$(tail -n 30 day)" ]
+
+# Taking back the whole day and going forward 1,000 times, and a `forward` with 50 MB of words,
+# leave the same day.
+{
+  yes 'back nine
+forward' | head -n 2000
+  printf 'back\nforward '
+  yes to | head -c 50000000 | tr '\n' ' '
+  printf '\nf\n'
+} | "$PROGRAM" --seed -9223372036854775808 --answers 111111111 > returning
+[ "$(grep -c "^You let out the string, and it's dusk" returning)" = 1001 ]
+[ "$(tail -n 30 returning)" = "$(tail -n 30 day)" ]
