@@ -49,6 +49,11 @@ fn ask(turn: Turn, reading: Reading, edit input: io.Reader) -> Move? {
     Int(hour) < reading.day.decisions.size and was_told_to_go_back(reading, hour)
   }
 
+  // It goes forward only when told to, and only if there's a decision to put back.
+  claim if succeeds and result is some(:forward) {
+    last commands.parse(_, _) returned :forward and last Reading.can_go_forward(_) returned true
+  }
+
   // A choice is never ignored, and only the reader can cut the day short.
   claim before io.Reader.read_line(_, _) {
     every commands.parse(_, _) returned command { command is not :choose(_) }
@@ -127,6 +132,15 @@ fn ask_at_dusk(reading: Reading, edit input: io.Reader) -> Hour? {
   }
 }
 
+fn go_on(edit reading: Reading, picked: Size) {
+  require reading.day.current is some(turn) and picked < turn.casting.scene.choices.size
+  claim Story.decide.calls.size == 1
+
+  reading.decide(picked)
+  day = reading.day
+  print(narration.aftermath(day.decisions[day.decisions.size - 1], day.current))
+}
+
 fn go_back(edit reading: Reading, hour: Hour) {
   require Int(hour) < reading.day.decisions.size
   claim reading.day.decisions == (old reading).day.decisions[..Int(hour)]
@@ -136,6 +150,14 @@ fn go_back(edit reading: Reading, hour: Hour) {
 }
 
 fn go_forward(edit reading: Reading) {
+  // It lists just the decisions that it put back.
+  claim every asides.recap(listed) returned _ {
+    reading.day.decisions == (old reading).day.decisions + listed
+  }
+
+  claim asides.recap.calls.size == 1
+  claim after asides.recap(_) returned told { print(told) called }
+
   standing = reading.day.decisions.size
   reading.forward()
   print(narration.letting_out(reading.day.current))
@@ -148,6 +170,13 @@ spec fn leads_to(turn: Turn) -> Bool {
       and last narration.aftermath(_, next) returned _
       and next == turn)
     or (last ask(_, _, _) returned some(:back_to(hour)) and hour == turn.hour)
+    or (last ask(_, _, _) returned some(:forward)
+      and last narration.letting_out(waiting) returned _
+      and waiting == turn)
+}
+
+spec fn moves_made() -> Int {
+  go_on.calls.size + go_back.calls.size + go_forward.calls.size
 }
 
 // Plays from the waiting scene, if there is one, to the end of the epilogue.
@@ -157,19 +186,22 @@ fn play_to_dusk(edit reading: Reading, edit input: io.Reader) {
     last narration.scene(shown, _, _) returned _ and shown == turn
   }
 
-  // Each decision is the reader's latest answer to the waiting scene, and no answer is lost or used
-  // twice.
+  // Each decision is the reader's latest answer to the waiting scene, unless they have just asked
+  // to go forward. No answer is lost or used twice.
   claim before Story.decide(day, picked) {
-    last ask(turn, _, _) returned some(:choose(answer)) and answer == picked and day.current == turn
+    (last ask(turn, _, _) returned some(:choose(answer))
+        and answer == picked
+        and day.current == turn)
+      or last ask(_, _, _) returned some(:forward)
   }
 
-  claim before Story.decide(_, _) {
-    Story.decide.calls.size + go_back.calls.size + 1 == ask.calls.size
+  claim never uses Story.decide except [go_on, Reading.forward]
+  claim before go_on(_, _) {
+    last ask(_, _, _) returned some(:choose(_)) and moves_made() + 1 == ask.calls.size
   }
 
-  claim before ask(_, _, _) {
-    Story.decide.calls.size + go_back.calls.size == ask.calls.size
-  }
+  claim before Reading.forward(_) { last ask(_, _, _) returned some(:forward) }
+  claim before ask(_, _, _) { moves_made() == ask.calls.size }
 
   // A decision is taken back only when the reader has just asked for that.
   claim before Reading.back_to(_, hour) {
@@ -201,10 +233,11 @@ fn play_to_dusk(edit reading: Reading, edit input: io.Reader) {
   // All that's told is printed.
   claim after narration.scene(_, _, _) returned told { print(told) called }
   claim after narration.aftermath(_, _) returned told { print(told) called }
+  claim after narration.letting_out(_) returned told { print(told) called }
   claim after epilogue.lines(_) returned told { print(told) called }
 
   while reading.day.current is some(turn) {
-    invariant Story.decide.calls.size + go_back.calls.size == ask.calls.size
+    invariant moves_made() == ask.calls.size
     invariant if reading.day.current is some(waiting) {
       if ask.calls.size == 0 { (old reading).day.current == waiting } else { leads_to(waiting) }
     }
@@ -212,11 +245,7 @@ fn play_to_dusk(edit reading: Reading, edit input: io.Reader) {
     print(narration.scene(turn, reading.day.decisions, reading.tried()))
     move = ask(turn, reading, edit input) else break
     match move {
-      :choose(picked) => {
-        reading.decide(picked)
-        day = reading.day
-        print(narration.aftermath(day.decisions[day.decisions.size - 1], day.current))
-      }
+      :choose(picked) => go_on(edit reading, picked)
       :back_to(hour) => go_back(edit reading, hour)
       :forward => go_forward(edit reading)
     }

@@ -105,6 +105,18 @@ pub fn recollection(decision: Decision) -> Text {
   "At {turn.hour.clock}, as {turn.casting.lead().called}, you {deed}."
 }
 
+// Putting a decision back credits the reader with nothing new.
+pub proof fn put_back_is_recalled_alike(made: Decision, again: Decision) {
+  require again.turn.hour == made.turn.hour, again.picked == made.picked
+  claim if made.fits(again.turn) returns fits {
+    if recollection(made) returns before {
+      if recollection(again) returns after {
+        if fits { after == before }
+      }
+    }
+  }
+}
+
 // How things stand for the one who holds the feeling.
 pub fn state_of(fact: Fact) -> Text { fill_from(fact, feelings.summary(fact.feeling)) }
 

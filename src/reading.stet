@@ -23,8 +23,13 @@ pub type Reading {
         some(day_before(at + 1, @past, @day)),
       )
   }
+  claim are_hourly_from(@day.decisions.size, @taken_back)
 
 spec fn day_before(hour: Int, past: [Story], day: Story) -> Story { past.get(hour) else day }
+
+spec fn are_hourly_from(first: Int, decisions: [Decision]) -> Bool {
+  every at, decision in decisions { Int(decision.turn.hour) == first + at }
+}
 
 // These two are for claims, which can't call a method that edits.
 fn dawn(seed: Int) -> Story? { Story(library.all, seed) }
@@ -40,6 +45,7 @@ fn decided(day: Story, picked: Size) -> Story? {
 pub fn Reading.new(seed: Int) -> Reading {
   claim never panics
   claim result.seed == seed and result.day.decisions.is_empty() and result.paths.is_empty()
+  claim result.taken_back.is_empty()
 
   Reading { seed, day: Story(library.all, seed), past: [], paths: Set(), taken_back: [] }
 }
@@ -51,6 +57,8 @@ pub fn Reading.resume(seed: Int, answers: [u8]) -> Reading? {
   claim if result is some(reading) {
     reading.seed == seed and answers.size >= 1 and spells(answers, reading.day.decisions)
   }
+
+  claim if result is some(reading) { reading.taken_back.is_empty() }
 
   // Any point that can be reached is found again from its answers.
   claim every other: Reading {
@@ -107,10 +115,14 @@ pub fn Reading.decide(edit self, picked: Size) {
     @paths.has(path) == ((old @paths).has(path) or path == @picks())
   }
 
+  // What was taken back at the later hours is kept.
+  claim @taken_back == (old @taken_back)[min(1, (old @taken_back).size)..]
+
+  if not @taken_back.is_empty() { _ = @taken_back.remove(0) }
+  prove are_hourly_from(@day.decisions.size + 1, @taken_back)
   @past.push(@day)
   @day.decide(picked)
   @paths.add(@picks())
-  if not @taken_back.is_empty() { _ = @taken_back.remove(0) }
 }
 
 fn Reading.picks(self) -> List<Size> { @day.decisions.map(decision => decision.picked) }
@@ -138,6 +150,9 @@ pub fn Reading.back_to(edit self, hour: Hour) {
   claim @day.current == (old @day.decisions)[Int(hour)].turn
   claim @seed == old @seed and identical(@paths, old @paths)
 
+  // They take the place of any that were taken back at their hours before.
+  claim @taken_back == (old @day.decisions)[Int(hour)..] + old @taken_back
+
   @taken_back = @day.decisions[Int(hour)..] + @taken_back
   @day = @past[Int(hour)]
   @past.truncate(Int(hour))
@@ -151,7 +166,86 @@ pub fn Reading.can_go_forward(self) -> Bool {
 
 // Puts back the decisions that were taken back, in order, for as long as they fit.
 pub fn Reading.forward(edit self) {
-  while @can_go_forward() { @decide(@taken_back[0].picked) }
+  claim terminates
+
+  // No decision that stands is changed.
+  claim @seed == old @seed and (old @day.decisions).is_prefix_of(@day.decisions)
+
+  // Each new one is the decision that was taken back last at its hour, and the rest are kept.
+  claim puts_back(old self, self)
+  claim Story.decide.calls.size == @day.decisions.size - (old @day.decisions).size
+  claim before Story.decide(day, picked) {
+    last Decision.fits(made, turn) returned true and day.current == turn and made.picked == picked
+  }
+
+  // It stops only at an hour that has nothing to put back.
+  claim if @day.current is some(turn) and @taken_back.first() is some(next) {
+    last Decision.fits(made, waiting) returned false and made == next and waiting == turn
+  }
+
+  claim every earlier: Reading {
+    if can_retrace(earlier, old self) { earlier.day.decisions.is_prefix_of(@day.decisions) }
+  }
+
+  while @can_go_forward() {
+    invariant @seed == old @seed and (old @day.decisions).is_prefix_of(@day.decisions)
+    invariant puts_back(old self, self)
+    invariant Story.decide.calls.size == @day.decisions.size - (old @day.decisions).size
+    invariant every earlier: Reading {
+      if can_retrace(earlier, old self) {
+        if @day.decisions.size <= earlier.day.decisions.size {
+          identical(@day, day_before(@day.decisions.size, earlier.past, earlier.day))
+        } else {
+          earlier.day.decisions.is_prefix_of(@day.decisions)
+        }
+      }
+    }
+
+    decreases @taken_back.size
+
+    @decide(@taken_back[0].picked)
+  }
+}
+
+spec fn puts_back(before: Reading, after: Reading) -> Bool {
+  start = before.day.decisions.size
+  count = after.day.decisions.size - start
+  0 <= count <= before.taken_back.size
+    and after.taken_back == before.taken_back[count..]
+    and every at in start..after.day.decisions.size {
+      is_repeat_of(before.taken_back[at - start], after.day.decisions[at])
+    }
+}
+
+// It's the same choice, at the same hour, in the same scene, with the same people in its roles.
+spec fn is_repeat_of(made: Decision, again: Decision) -> Bool {
+  again.picked == made.picked
+    and again.turn.hour == made.turn.hour
+    and again.turn.casting.scene == made.turn.casting.scene
+    and again.turn.casting.cast == made.turn.casting.cast
+}
+
+// The earlier reading passed through this point, and all its decisions from here were taken back.
+spec fn can_retrace(earlier: Reading, now: Reading) -> Bool {
+  start = now.day.decisions.size
+  start <= earlier.day.decisions.size <= start + now.taken_back.size
+    and identical(now.day, day_before(start, earlier.past, earlier.day))
+    and every at in start..earlier.day.decisions.size {
+      now.taken_back[at - start] == earlier.day.decisions[at]
+    }
+}
+
+// Straight after going back, going forward puts back every decision that was taken. Nothing calls
+// this: it's here for its claim, which can't itself call a method that edits.
+pub fn back_and_forward(reading: Reading, hour: Hour) -> Reading {
+  require Int(hour) < reading.day.decisions.size
+  claim reading.day.decisions.is_prefix_of(result.day.decisions)
+
+  var later = copy reading
+  later.back_to(hour)
+  prove can_retrace(reading, later)
+  later.forward()
+  later
 }
 
 // Nothing that was taken back leaves a trace in the day, and nor does starting from `--answers`.

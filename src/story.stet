@@ -35,6 +35,11 @@ pub fn Decision.choice(self) -> read Choice { @turn.casting.scene.choices[@picke
 // Whether the same pick in this turn would be the same decision: the same people play the same
 // scene, and it's about the same thing as far as the reader is told. The roof and wind may differ.
 pub fn Decision.fits(self, turn: Turn) -> Bool {
+  claim if turn == @turn { result }
+  claim if result {
+    turn.casting.scene == @turn.casting.scene and turn.casting.cast == @turn.casting.cast
+  }
+
   (scene, choice) = (@turn.casting.scene, @choice())
   turn.casting.scene == scene
     and turn.casting.cast == @turn.casting.cast
