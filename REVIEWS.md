@@ -1,5 +1,43 @@
 # Reviews
 
+## 2027-01-09, a second look, of 799c1c7
+
+One more small bug, in the prose, and it's rare. No code has changed since the review below, so its
+bug and its gaps still stand. I looked where it didn't: at rare days, at how a scene reads after the
+earlier ones, and at the rules for choosing a scene that aren't proved.
+
+### Bug: I "have nothing against" someone whom I haven't forgiven
+- **Input.** `--seed 3027 --answers 112122`, and then `who`.
+- **Right answer.** Common Knowledge shouldn't deny a grudge that my own decision caused. NOTES.md
+  says "Prose that clashes with the day gets reworded".
+- **What it did.** It credits me with "At one o'clock, as Jigar, you laughed along at Stellaben, who
+  had been good to you." At three it tells me, as Stellaben, "You have nothing against Jigar." At that
+  same question, `who` says "Stellaben has not forgiven Jigar over that laugh."
+- **How often.** On about 1 day in 23,000.
+
+### Wording that I didn't count as bugs, for the owner to decide
+1. **The Steel Cupboard speaks of a living mother as if she were dead.** With `--seed 5470 --answers
+   11`, I'm Dineshbhai, and read "Your mother used to say…" and "She also never once refused." His
+   mother Jashiben is on that roof. He or Mukeshbhai, whose mother is Hansaben, gets this on 1 day
+   in 86.
+2. **Someone "can still hear the roof laughing", though I was told of no laughter.** With `--seed 6`,
+   type `2` and `quit`. In Ground Glass the neighbors only listen to the speech, but dusk says this
+   of Bhavnaben.
+
+### What I tried
+- Every one of the 512 days of 7,000 seeds, walked with `back`, with `who` at each hour. That's 3.6
+  million days, with no panic.
+- On 4,000 of those seeds, no day repeated a scene. I listed who plays each role, and which scenes
+  follow each other with the same two people, and read the passages against the commoner of those.
+  On the other 3,000, I looked for scenes that play across a grudge between their two main people.
+- 45,000 hours in a scratch test, ranking every casting downwind by NOTES.md's order: a choice
+  continued, someone already met, someone who hasn't had the kite, and a repeat last. None outranked
+  the scene that played. Of the people away from home, 92% were downwind, so "mostly" holds.
+- 200 new days started at once. Their seeds all differed, and each replayed its opening. Seeds that
+  differ only in sign or in a high bit gave different days.
+- Input a byte at a time, non-blocking input and output, other locales, a byte order mark, Gujarati
+  digits, and a terminal that hangs up. A run of 100,000 mixed moves stayed under 25 MB.
+
 ## 2027-01-09, of 4090bb7
 
 One small bug, in the prose. I found none in casting, the wind, the epilogue, `back`, `forward` or
