@@ -1,14 +1,7 @@
 # Notes
 
 ## Open questions about the spec
-1. **Should `forward` carry on when a new answer has changed a later scene?** The ticket says that
-   `back ten`, a new answer and `forward` "keeps the rest". But a new answer often brings other
-   scenes or people. With seed 1, answering 1 at nine leads to The Back of the Calendar, and 2 leads
-   to The Shoebox. Giving the old number there would credit me with a decision that I never made, in
-   a scene that I may never have seen, against SPEC.md and rules 3, 5 and 6. So `forward` stops at
-   the first such hour, and its scene waits for me.
-2. **Should it then try an older decision of that hour?** It doesn't, even if one was made in the
-   scene that's waiting, since the ticket says to use the one that I took back last.
+None.
 
 ## Rules that must always hold
 1. Nobody plays two roles in a scene, and everyone in it is on that roof and fits their role.
@@ -29,6 +22,8 @@
 12. Running with the place that's printed brings me to that same point.
 13. Straight after a `back` that took decisions back, `forward` puts every one of them back.
 14. `forward` never changes a decision that stands.
+15. At dusk, only an empty line, `quit`, `q`, digits or the end of the input finishes. A slip there
+    loses nothing.
 
 ## Other rules that a reader would notice
 - "Downwind" is up to 45 degrees to either side of the wind. At the edge of the neighborhood the
@@ -64,7 +59,7 @@
 - Each person's or house's sentences come oldest first, whichever side they tell.
 - The seed is shown right under the title, before the first question waits, even if the reader gave
   it. The closing lines show it again, followed by the reader's place if any decision stands. A day
-  that breaks off, by Ctrl-C or a failed read, has no epilogue.
+  that breaks off, by Ctrl-C or a failed read, has no epilogue, and prints no place.
 - A scene that was shown but not answered counts as met, and credits nothing.
 - In a scene, a line that isn't a choice or a command decides nothing, and the question is asked
   again. Commands ignore case and extra spaces, and can be shortened to their first letter.
@@ -82,8 +77,10 @@
   taken back again, and their people have been met. With more words after it, it isn't a command.
 - A decision is put back only into the scene that it was made in: the same people in the same roles,
   with the same words for the passage and for that choice. The roof, the wind and what the scene
-  recalls may differ. `forward` stops at the first hour that has no such decision. Those that it
-  didn't reach are kept for a later `forward`.
+  recalls may differ. `forward` stops at the first scene that differs, or hour that has nothing
+  taken back, and gives no reason. Those that it didn't reach are kept for a later `forward`.
+- `forward` tries only the decision that was taken back last at each hour, even if an older one was
+  made in the scene that's waiting.
 - Going forward says which hour it has come to, or that it's dusk, and lists what it put back, oldest
   first, with dusk's bullets and words, and no outcomes or flights. Then it shows the waiting scene
   from its heading, or dusk with its question. If it puts none back, it changes nothing, and says
@@ -91,8 +88,11 @@
 - A choice is marked "(tried)" if it was picked there in this run, after exactly the same earlier
   answers. The mark wraps with the label, and going back never clears it.
 - After nine decisions, dusk asks for `story` or `back`, and a day that goes on again gets a new
-  dusk. Any other line, even `who`, `help` or `forward`, or the end of the input, finishes with
-  status 0. A day cut short by `quit` or the end of the input asks nothing.
+  dusk. A day cut short by `quit` or the end of the input asks nothing.
+- Ignoring case and extra spaces, an empty line, `quit`, `q`, a line of only the digits 0 to 9,
+  however many, or the end of the input finishes at dusk, with status 0 and nothing more printed.
+  Any other line but `story` or `back`, even `help`, `who`, `map`, `forward`, "-1" or "1 2", changes
+  nothing and prints only the question again.
 - `--answers` prints the title, the seed's line and the list of decisions, with no prologue or
   outcomes, and then the waiting scene or dusk. Its decisions count as tried, and can be taken back.
 - `--answers` needs `--seed`, and one to nine digits, each the number of a choice. Otherwise nothing
