@@ -58,6 +58,13 @@ pub fn parse(line: [u8], choice_count: Size) -> Command {
   }
 }
 
+// Whether the reader means to finish with this line at dusk. Digits count so that an endless pipe
+// of answers ends.
+pub fn finishes_at_dusk(line: [u8]) -> Bool {
+  word = line.trim().lower_ascii()
+  word.is_empty() or word is "quit" | "q" or word.all(byte => byte.is_digit())
+}
+
 fn parse_destination(words: [u8]) -> Destination {
   if words.is_empty() { return :latest }
 

@@ -111,23 +111,25 @@ fn ask_at_dusk(reading: Reading, edit input: io.Reader) -> Hour? {
     last io.Reader.read_line(_, _) returned some(line) and typed == line
   }
 
-  // It asks again only after `story` or `back`, so that an endless pipe of answers ends.
+  // It never asks again after a line that finishes, so an endless pipe of answers ends.
   claim before io.Reader.read_line(_, _) {
     commands.parse.calls.size == io.Reader.read_line.calls.size
-      and every commands.parse(_, _) returned command { command is :story | :back(_) }
+      and every commands.parse(typed, _) returned _ { not commands.finishes_at_dusk(typed) }
   }
 
   Console.print("")
   loop {
     Console.print(narration.dusk_prompt)
     line = try input.read_line()
+    if commands.finishes_at_dusk(line) { return none }
+
     match commands.parse(line, 0) {
       :story => print(asides.story_so_far(reading))
       :back(destination) => {
         if destination.hour(reading.day.decisions.size) is some(hour) { return hour }
         print(asides.hours_behind(reading.day.decisions))
       }
-      :choose(_) | :who | :map | :forward | :help | :quit | :unknown => return none
+      :choose(_) | :who | :map | :forward | :help | :quit | :unknown => {}
     }
   }
 }

@@ -136,6 +136,16 @@ test "every word matches if the reader goes back from any hour to any other" wit
   with_program(() => expect_transcript(373, lines, given))
 }
 
+test "every word matches, whatever slips are made at dusk" (
+  slips: List<Aside>,
+  hour: Hour,
+  lines: List<Line>,
+) with scenarios {
+  at_dusk = slips.map(aside => Line.look(aside)) + [Line.forward]
+  there_and_back = at_dusk + [Line.back(hour), Line.forward] + at_dusk
+  with_program(() => expect_transcript(14, there_and_back + lines, "121121221"))
+}
+
 test "every word matches if the reader changes one decision, and goes forward" (
   seed: Int,
   hour: Hour,
@@ -150,6 +160,7 @@ test "every word matches if the reader changes one decision, and goes forward" (
 }
 
 const dusk_question = "Type story or back, or press Enter to finish.\n"
+const dusk_slips: List<Text> = ["bakc", "help", "who", "map", "forward", "-1", "1 2"]
 
 test "dusk waits for the reader, and a day that goes on again gets a new one" with scenarios {
   with_program(() => {
@@ -164,12 +175,37 @@ test "dusk waits for the reader, and a day that goes on again gets a new one" wi
   })
 }
 
-test "at dusk, any line but `story` or `back` finishes, like the end of the input" with scenarios {
-  line = each("", "1", "who", "map", "forward", "f", "help", "quit", "story noon", "backs")
+test "at dusk, an empty line, `quit` or digits finish, like the end of the input" with scenarios {
+  line = each("", "  ", "\t\r", "quit", "QUIT", "  Q ", "1", "0", " 099999999999999999999999 ")
   with_program(() => {
     day = run_command("--seed 14 --answers 121121221", input: "{line}\nback\n")
     expect day.exit_code == 0 and day.stdout.ends_with(dusk_question)
     expect day == run_command("--seed 14 --answers 121121221")
+  })
+}
+
+test "at dusk, a slip prints only the question again, and `quit` still finishes" with scenarios {
+  slip = each(dusk_slips + ["f", "story noon", "backs", "quit now", "1x", "+1", "1.0", "૧"])
+  with_program(() => {
+    day = run_command("--seed 2027 --answers 121121221", input: "{slip}\n  Q \nstory\n")
+    asked_once = run_command("--seed 2027 --answers 121121221").stdout
+    expect day.exit_code == 0 and day.stderr == "" and day.stdout == asked_once + dusk_question
+  })
+}
+
+test "slips at dusk lose no mark, and nothing that `forward` can put back" with scenarios {
+  with_program(() => {
+    input = dusk_slips.join("\n") + "\nback\n2\nbakc\nb\nf\nb\n1\n  \nstory\n"
+    day = run_command("--seed 14 --answers 111111111", input: input)
+    expect day.stdout.contains(
+      "111111111.\n\n{dusk_question.repeat(8)}{winding_in("five o'clock")}"
+    )
+    expect day.stdout.contains(
+      "111111112.\n\n{dusk_question.repeat(2)}{winding_in("five o'clock")}"
+    )
+    expect day.stdout.count("\n  1. Put it down. (tried)\n  2. Keep it. It's yours. (tried)\n") == 2
+    expect day.stdout.count("\nrun with --seed 14 --answers 111111112.\n") == 2
+    expect day.exit_code == 0 and day.stdout.ends_with("111111111.\n\n" + dusk_question)
   })
 }
 
@@ -542,7 +578,7 @@ test "`forward` undoes several `back`s, and can itself be undone" with scenarios
   })
 }
 
-test "`forward` can lead to dusk, and there it finishes" with scenarios {
+test "`forward` can lead to dusk, and there it only asks again" with scenarios {
   with_program(() => {
     input = "back three\nforward\nforward\nstory\n"
     day = run_command("--seed 2027 --answers 121121221", input: input)
@@ -559,7 +595,8 @@ test "`forward` can lead to dusk, and there it finishes" with scenarios {
           """,
       )
     )
-    expect day.exit_code == 0 and day.stdout.count(dusk_question) == 2
+    expect day.exit_code == 0 and day.stdout.count(dusk_question) == 4
+    expect day.stdout.contains(dusk_question.repeat(2) + "\n  * At nine o'clock, as Mitali, ")
     expect day.stdout.ends_with("\nrun with --seed 2027 --answers 121121221.\n\n{dusk_question}")
   })
 }

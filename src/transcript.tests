@@ -101,11 +101,9 @@ pub fn expected(seed: Int, given: Str, lines: [Line]) -> List<Text> {
   for line in lines {
     match line {
       :back(hour) => told += go_back(hour, edit run)
-      :forward => {
-        if run.day.current is none { break }
-        told += go_forward(edit run)
-      }
       :look(:story) => told += run.story() + [run.question()]
+      :forward | :look(_) if run.day.current is none => told[told.size - 1] += " {run.question()}"
+      :forward => told += go_forward(edit run)
       :choose(is_second) => {
         turn = copy run.day.current else break
         picked = if is_second { 1 } else { 0 }
@@ -114,7 +112,7 @@ pub fn expected(seed: Int, given: Str, lines: [Line]) -> List<Text> {
         told += [flight(turn, run.day.current)] + run.arrival()
       }
       :look(aside) => {
-        turn = run.day.current else break
+        turn = run.day.current else panic("it isn't dusk yet")
         look(aside, turn, run.day, edit told)
       }
     }

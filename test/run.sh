@@ -71,3 +71,16 @@ forward' | head -n 2000
 } | "$PROGRAM" --seed -9223372036854775808 --answers 111111111 > returning
 [ "$(grep -c "^You let out the string, and it's dusk" returning)" = 1001 ]
 [ "$(tail -n 30 returning)" = "$(tail -n 30 day)" ]
+
+# At dusk, 100,000 slips, bytes that aren't text and 50 MB of digits with a letter only ask again.
+# Then 50 MB of digits finish.
+{
+  yes bakc | head -n 100000
+  printf '\377\376\n'
+  head -c 50000000 /dev/zero | tr '\0' '1'
+  printf 'x\n'
+  head -c 50000000 /dev/zero | tr '\0' '1'
+  printf '\nstory\n'
+} | "$PROGRAM" --seed -9223372036854775808 --answers 111111111 > slipping
+[ "$(grep -c '^Type story or back' slipping)" = 100003 ]
+uniq slipping | cmp - resumed
