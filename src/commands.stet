@@ -61,6 +61,13 @@ pub fn parse(line: [u8], choice_count: Size) -> Command {
 // Whether the reader means to finish with this line at dusk. Digits count so that an endless pipe
 // of answers ends.
 pub fn finishes_at_dusk(line: [u8]) -> Bool {
+  claim result
+    == (line.trim().lower_ascii() is "quit" | "q"
+      or every byte in line.trim() { '0' <= byte <= '9' })
+
+  // No line that finishes was meant as a way to look back or go back.
+  claim if result { parse(line, 0) is :quit | :unknown }
+
   word = line.trim().lower_ascii()
   word.is_empty() or word is "quit" | "q" or word.all(byte => byte.is_digit())
 }

@@ -111,6 +111,15 @@ fn ask_at_dusk(reading: Reading, edit input: io.Reader) -> Hour? {
     last io.Reader.read_line(_, _) returned some(line) and typed == line
   }
 
+  // Only the reader can finish, by such a line or by ending the input.
+  claim if succeeds and result is none {
+    last io.Reader.read_line(_, _) returned none
+      or (last io.Reader.read_line(_, _) returned some(line) and commands.finishes_at_dusk(line))
+  }
+
+  // Only `story` and `back` get a reply. A slip can't change the reading, which is only read here.
+  claim before print(_) { last commands.parse(_, _) returned :story | :back(_) }
+
   // It never asks again after a line that finishes, so an endless pipe of answers ends.
   claim before io.Reader.read_line(_, _) {
     commands.parse.calls.size == io.Reader.read_line.calls.size
@@ -274,6 +283,11 @@ fn play(take reading: Reading) {
   claim if succeeds { play_to_dusk returned _ }
   claim before ask_at_dusk(finished, _) { finished.day.decisions.size == Hour.all.size }
   claim before play_to_dusk(_, _) { play_to_dusk.calls.size == ask_at_dusk.calls.size }
+
+  // The program ends only if the reader left a scene, or finished at dusk.
+  claim if succeeds {
+    last ask(_, _, _) returned none or last ask_at_dusk(_, _) returned none
+  }
 
   // From dusk, the day goes back to the hour that the reader named. It's never begun again.
   claim before play_to_dusk(resumed, _) {
