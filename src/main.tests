@@ -378,6 +378,14 @@ test "a widow who has flown the yellow kite doesn't feel her first tug later" wi
   })
 }
 
+test "someone shamed by a speech feels the roof looking, and hears no laughter" with scenarios {
+  with_program(() => {
+    told = blocks_after(6, "2")
+    shame = "Bhavnaben can still feel the whole roof looking, and blames Stellaben."
+    expect who_in(told).contains("grudge: {shame}") and news_of(:patel, told) == shame
+  })
+}
+
 // The model doesn't see how lines are broken, so these tests quote the owner's examples exactly.
 const question = "Type 1 or 2. (Or who, map, story, back, help or quit.)\n"
 
