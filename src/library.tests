@@ -3,10 +3,11 @@ import random
 import sha256
 import ./casting { castings }
 import ./epilogue
+import ./feelings { Feeling }
 import ./narration
 import ./prose
 import ./roofs { Roof }
-import ./scenes { Scene }
+import ./scenes { Choice, Scene }
 import ./story { Story }
 
 test "scenes have different titles, and choices are remembered differently" {
@@ -234,4 +235,48 @@ test "no scene gives anyone a past as a flier that casting doesn't ensure" {
   }
 
   expect doubtful == []
+}
+
+// Whether the text has a word that begins with one of these, or words that do.
+fn mentions(text: Str, stems: [Text]) -> Bool {
+  words = text.lower_ascii().words().map(word => "{word.trim_chars(punctuation)}").join(" ")
+  stems.any(stem => " {words}".contains(" {stem}"))
+}
+
+fn brings_about(choice: Choice, feeling: Feeling) -> Bool {
+  choice.changes.any(change => match change {
+    :ends(_, _) => false
+    :turns(_, _, gained) | :gains(_, gained) => gained == feeling
+    :gains_for(_, gained, _) | :gains_about(_, gained, _, _) => gained == feeling
+  })
+}
+
+// Things that the reader would have seen or heard happen, each in its usual words.
+const commotions: List<List<Text>> = [
+  ["laugh", "howl", "giggl"],
+  ["shout", "yell", "scream"],
+  ["cheers", "cheering", "clap", "applau"],
+  ["crying", "tears", "weep", "sob"],
+  ["danc"],
+  ["singing", "song", "music"],
+  ["speech"],
+  ["blood", "bleed", "wound"],
+]
+
+test "a feeling recalls a commotion only if every choice that brings it about tells of one" {
+  var invented = List<Text>()
+  for feeling in Feeling.all {
+    told = "{feelings.summary(feeling)} {feelings.other_side(feeling) else ""}"
+    for words in commotions.filter(words => mentions(told, words)) {
+      for scene in all {
+        for choice in scene.choices.filter(choice => brings_about(choice, feeling)) {
+          if not mentions("{scene.passage} {choice.outcome}", words) {
+            invented.push("{scene.title}: {told}")
+          }
+        }
+      }
+    }
+  }
+
+  expect invented == []
 }
