@@ -82,7 +82,7 @@ pub table summary(feeling: Feeling) -> Str {
   :newcomer        => "<lead> came from Bengal in July, and is still called new."
   :mourning        => "<lead> still pours a second cup of tea for <matter>."
   :disarmed        => "<lead> had meant to stay at war with <other>, and is finding it uphill work."
-  :shamed          => "<lead> can still hear the roof laughing, and blames <other>."
+  :shamed          => "<lead> can still feel the whole roof looking, and blames <other>."
   :feuding         => "<lead> and <other> are at open war, and the lane is picking sides."
   :civil           => "<lead> and <other> now nod to each other. Nobody mentions <matter>."
   :reconciled      => "<lead> and <other> are sharing a reel, and telling the tale of <matter> as a joke."

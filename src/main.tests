@@ -320,7 +320,7 @@ test "a bargain within one house has both sides in `who`, and one at dusk" with 
     expect not news_of(:macwan, told).contains(bargain)
     expect news_of(:patel, told)
       == "Jigar has had a yes from Neha, and is no use to anybody. "
-        + "Bhavnaben can still hear the roof laughing, and blames Rupaben."
+        + "Bhavnaben can still feel the whole roof looking, and blames Rupaben."
   })
 }
 
