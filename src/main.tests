@@ -386,6 +386,15 @@ test "someone shamed by a speech feels the roof looking, and hears no laughter" 
   })
 }
 
+test "a widow who has danced or flown hasn't had the reel in her lap all day" with scenarios {
+  place = each("--seed 491 --answers 22", "--seed 1584 --answers 221")
+  with_program(() => {
+    expect transcript.blocks(run_command(place, input: "quit\n").stdout).any(block => {
+      block.contains("without thinking, and you keep finding it in your lap, still full of the")
+    })
+  })
+}
+
 // The model doesn't see how lines are broken, so these tests quote the owner's examples exactly.
 const question = "Type 1 or 2. (Or who, map, story, back, help or quit.)\n"
 
