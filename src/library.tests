@@ -5,6 +5,7 @@ import ./casting { castings }
 import ./epilogue
 import ./feelings { Feeling }
 import ./narration
+import ./people { Person }
 import ./prose
 import ./roofs { Roof }
 import ./scenes { Choice, Scene }
@@ -191,6 +192,17 @@ test "a seed and its answers keep giving the same flights, scenes, casts and dec
     == "f36c8de52b2b19a950f7c79e9d6525df7ec3162f987f379ccc7df5b20576ca69"
 }
 
+const stand_ins: List<Person> = [:stella, :sana, :kanu]
+const stand_in_matter = "Josephbhai"
+
+// The sentences of a scene's passage and outcomes, as the stand-ins would play it.
+fn sentences(scene: Scene) -> List<Text> {
+  ([scene.passage] + scene.choices.map(choice => choice.outcome)).flat_map(template => {
+    told = prose.fill(template, stand_ins, stand_in_matter).words().list().join(" ")
+    told.split('.').map(part => "{part.trim()}")
+  })
+}
+
 const punctuation = ascii_set(",:?!\"")
 
 // This looks for the usual words, which is as much as a test can do for prose.
@@ -222,19 +234,8 @@ const fitting_pasts: List<Text> = [
 ]
 
 test "no scene gives anyone a past as a flier that casting doesn't ensure" {
-  var doubtful = List<Text>()
-  for scene in all {
-    for template in [scene.passage] + scene.choices.map(choice => choice.outcome) {
-      told = prose.fill(template, [:stella, :sana, :kanu], "Josephbhai").words().list().join(" ")
-      for sentence in told.split('.').map(part => "{part.trim()}") {
-        if tells_of_past_flying(sentence) and not fitting_pasts.has(sentence) {
-          doubtful.push(sentence)
-        }
-      }
-    }
-  }
-
-  expect doubtful == []
+  pasts = all.flat_map(sentences).filter(tells_of_past_flying)
+  expect pasts.filter(sentence => not fitting_pasts.has(sentence)) == []
 }
 
 // Whether the text has a word that begins with one of these, or words that do.
@@ -279,4 +280,38 @@ test "a feeling recalls a commotion only if every choice that brings it about te
   }
 
   expect invented == []
+}
+
+const spans: List<Text> = [
+  "since", "all day", "all morning", "all afternoon", "whole day", "today", "this morning", "hours",
+]
+
+// Such sentences that have been read against the other scenes. Before you add one, read it at five
+// o'clock, of someone who has already danced, flown a kite, quarreled and been on other roofs.
+const fitting_spans: List<Text> = [
+  // These are about the time before the day's first scene.
+  "Sana tries it, and gets it wrong, and you, who have been corrected every day since July, have "
+    + "the deep pleasure of saying, \"Nearly",
+  "You have known her since you both had scabs on your knees",
+  "Sana is taping your fingers for the string, one by one, as she has every Uttarayan since you "
+    + "could stand",
+  // These leave room for anything else to have happened in between.
+  "You queued for those jalebis at six this morning, and you have handed round every one but the "
+    + "last",
+  "Nobody is looking your way, and for the first time today nobody wants anything from you",
+  // The lead is still hoping for a first win.
+  "You have lost six kites today and cut none",
+  // These tell a mood that the role calls for, and not where anyone was or what they held.
+  "You have been trying all day to see her as a stranger would, and you keep seeing the scabs, and "
+    + "you can't tell whether that's a reason against or the whole reason for",
+  "Sana made up a quarrel earlier today, and has been unbearable ever since",
+  "Sana has been happy for some hours now, and has got as far as planning February",
+  "Sana has been laughing all day, and you have known that laugh long enough to be frightened",
+  // The lead still has that grudge. A rare day does belie it: see the open question in NOTES.md.
+  "You haven't said a civil word to her since the business of Josephbhai",
+]
+
+test "no scene says how someone has spent the day, unless it's been read against the others" {
+  told = all.flat_map(sentences).filter(sentence => mentions(sentence, spans))
+  expect told.filter(sentence => not fitting_spans.has(sentence)) == []
 }
