@@ -220,8 +220,6 @@ fn tells_of_past_flying(sentence: Str) -> Bool {
 const fitting_pasts: List<Text> = [
   // The lead is a widow.
   "For forty-four years your husband flew and you held the reel",
-  "This morning you carried it upstairs without thinking, and it has been in your lap ever since, "
-    + "still full of the string that Josephbhai ordered for a festival he didn't see",
   "No other string has ever pulled like this one",
   // The lead is hoping for a first win.
   "In your whole life you have cut none",
@@ -296,6 +294,8 @@ const fitting_spans: List<Text> = [
   "Sana is taping your fingers for the string, one by one, as she has every Uttarayan since you "
     + "could stand",
   // These leave room for anything else to have happened in between.
+  "This morning you carried it upstairs without thinking, and you keep finding it in your lap, "
+    + "still full of the string that Josephbhai ordered for a festival he didn't see",
   "You queued for those jalebis at six this morning, and you have handed round every one but the "
     + "last",
   "Nobody is looking your way, and for the first time today nobody wants anything from you",

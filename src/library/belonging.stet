@@ -123,7 +123,7 @@ const his_reel = Scene {
   roles: [[:has(:mourning)], [:aged(young), :at_peace_with(:lead)]],
   passage: """
     For forty-four years your husband flew and you held the reel. This morning you carried it
-    upstairs without thinking, and it has been in your lap ever since, still full of the string that
+    upstairs without thinking, and you keep finding it in your lap, still full of the string that
     <matter> ordered for a festival he didn't see.
 
     <other> has run out, and is going round the roof begging. <other.He> gets as far as you, sees
