@@ -395,6 +395,14 @@ test "a widow who has danced or flown hasn't had the reel in her lap all day" wi
   })
 }
 
+test "a lender whose mother is on the roof remembers his grandmother's saying" with scenarios {
+  with_program(() => {
+    told = blocks_after(5470, "1 1").join(" ")
+    expect told.contains("Your grandmother used to say that if you lend to a neighbor you lose")
+    expect told.contains("Jashiben") and not told.contains("Your mother")
+  })
+}
+
 // The model doesn't see how lines are broken, so these tests quote the owner's examples exactly.
 const question = "Type 1 or 2. (Or who, map, story, back, help or quit.)\n"
 
