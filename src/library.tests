@@ -8,7 +8,7 @@ import ./narration
 import ./people { Person }
 import ./prose
 import ./roofs { Roof }
-import ./scenes { Choice, Scene }
+import ./scenes { Choice, Role, Scene }
 import ./story { Story }
 
 test "scenes have different titles, and choices are remembered differently" {
@@ -242,11 +242,12 @@ fn mentions(text: Str, stems: [Text]) -> Bool {
   stems.any(stem => " {words}".contains(" {stem}"))
 }
 
-fn brings_about(choice: Choice, feeling: Feeling) -> Bool {
-  choice.changes.any(change => match change {
-    :ends(_, _) => false
-    :turns(_, _, gained) | :gains(_, gained) => gained == feeling
-    :gains_for(_, gained, _) | :gains_about(_, gained, _, _) => gained == feeling
+// The feelings that a choice brings about, and who comes to have each.
+fn gains(choice: Choice) -> List<(Role, Feeling)> {
+  choice.changes.filter_map(change => match change {
+    :ends(_, _) => none
+    :turns(role, _, gained) | :gains(role, gained) => (role, gained)
+    :gains_for(role, gained, _) | :gains_about(role, gained, _, _) => (role, gained)
   })
 }
 
@@ -268,7 +269,7 @@ test "a feeling recalls a commotion only if every choice that brings it about te
     told = "{feelings.summary(feeling)} {feelings.other_side(feeling) else ""}"
     for words in commotions.filter(words => mentions(told, words)) {
       for scene in all {
-        for choice in scene.choices.filter(choice => brings_about(choice, feeling)) {
+        for choice in scene.choices.filter(choice => gains(choice).any(gain => gain.1 == feeling)) {
           if not mentions("{scene.passage} {choice.outcome}", words) {
             invented.push("{scene.title}: {told}")
           }
@@ -314,4 +315,48 @@ const fitting_spans: List<Text> = [
 test "no scene says how someone has spent the day, unless it's been read against the others" {
   told = all.flat_map(sentences).filter(sentence => mentions(sentence, spans))
   expect told.filter(sentence => not fitting_spans.has(sentence)) == []
+}
+
+// Everyone who might play a role, going only by their age and the feelings that they might have.
+fn candidates(scene: Scene, role: Role, held: Set<(Person, Feeling)>) -> List<Person> {
+  Person.all.filter(person => scene.roles[Int(role)].all(condition => match condition {
+    :aged(ages) => ages.has(person.age)
+    :has(feeling) | :has_for(feeling, _) => held.has((person, feeling))
+    else => true
+  }))
+}
+
+// Each feeling that each person might have on some day.
+fn possible_feelings() -> Set<(Person, Feeling)> {
+  var held = Set.of(feelings.at_dawn.map(fact => (fact.who, fact.feeling)))
+  loop {
+    known = held.size
+    for scene in all {
+      for (role, feeling) in scene.choices.flat_map(gains) {
+        held.extend(candidates(scene, role, held).map(person => (person, feeling)))
+      }
+    }
+
+    if held.size == known { return held }
+  }
+}
+
+// Sentences about one of the lead's relatives that are as true of a living one.
+const fit_for_the_living: List<Text> = ["You hear it come out in your own father's voice"]
+
+test "a scene remembers only a relative whom none of its possible leads has in the lane" {
+  held = possible_feelings()
+  var buried = List<Text>()
+  for scene in all {
+    told = sentences(scene).filter(sentence => not fit_for_the_living.has(sentence))
+    for lead in candidates(scene, :lead, held) {
+      for relation in Person.all.filter_map(other => people.kinship(lead, other)) {
+        if told.any(sentence => mentions(sentence, ["your {relation}", "your own {relation}"])) {
+          buried.push("{scene.title}: {lead.called}'s {relation}")
+        }
+      }
+    }
+  }
+
+  expect buried == []
 }
