@@ -52,8 +52,8 @@ const the_steel_cupboard = Scene {
     You have slipped home, and opened the steel cupboard, and counted. It's there, under the good
     shawls, with a little over. It's for the roof, which won't stand another monsoon.
 
-    Your mother used to say that if you lend to a neighbor you lose the money and the neighbor. She
-    also never once refused. <other> is carefully not looking at you.
+    Your grandmother used to say that if you lend to a neighbor you lose the money and the neighbor.
+    She also never once refused. <other> is carefully not looking at you.
     """,
   choices: [
     Choice {
