@@ -403,6 +403,16 @@ test "a lender whose mother is on the roof remembers his grandmother's saying" w
   })
 }
 
+test "Common Knowledge doesn't deny a grudge against the sweetheart" with scenarios {
+  with_program(() => {
+    told = blocks_after(3027, "1 1 2 1 2 2")
+    expect who_in(told).contains("Stellaben has not forgiven Jigar over that laugh.")
+    expect told.any(block => {
+      block.starts_with("Never mind what you think of Jigar. They cook differently in that house")
+    })
+  })
+}
+
 // The model doesn't see how lines are broken, so these tests quote the owner's examples exactly.
 const question = "Type 1 or 2. (Or who, map, story, back, help or quit.)\n"
 
