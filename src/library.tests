@@ -360,3 +360,29 @@ test "a scene remembers only a relative whom none of its possible leads has in t
 
   expect buried == []
 }
+
+const goodwill: List<Text> = [
+  "nothing against", "no quarrel", "no grudge", "no hard feelings", "your friend", "fond of",
+  "always liked", "get on well", "good terms",
+]
+
+// Whether casting rules out a grudge between the lead and anyone else in the scene.
+fn is_cast_at_peace(scene: Scene) -> Bool {
+  Role.all[1..scene.roles.size].all(role => {
+    scene.roles[0].has(:at_peace_with(role)) or scene.roles[Int(role)].has(:at_peace_with(:lead))
+  })
+}
+
+// Casting knows nothing of someone who is only the scene's matter.
+test "a scene says that the lead is on good terms only with someone cast as at peace with them" {
+  var doubtful = List<Text>()
+  for scene in all {
+    for sentence in sentences(scene).filter(sentence => mentions(sentence, goodwill)) {
+      if sentence.contains(stand_in_matter) or not is_cast_at_peace(scene) {
+        doubtful.push(sentence)
+      }
+    }
+  }
+
+  expect doubtful == []
+}
