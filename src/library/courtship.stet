@@ -153,7 +153,7 @@ const common_knowledge = Scene {
     Three people have now congratulated you, and one has offered condolences. That's how you learn
     about <other> and <matter>.
 
-    You have nothing against <matter>. But they cook differently in that house, and pray
+    Never mind what you think of <matter>. They cook differently in that house, and pray
     differently, and you can already hear what the relatives will say. <other> is in front of you
     with <other.his> chin up, just as <other.he> stood at four years old, beside something broken.
     """,
