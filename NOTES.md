@@ -1,12 +1,5 @@
 # Notes
 
-## Open questions about the spec
-1. **Should Ground Glass's "You haven't said a civil word to him since…" be reworded too?** With
-   `--seed 179511 --answers 12212221`, it tells Mitali that of Tirth, two hours after she talked him
-   in from a ledge. That came up on one of 400,000 sampled days. It's unchanged, since the owner's
-   own cases print that sentence, and the words are the same for every cast. "You have hardly said a
-   civil word" would do.
-
 ## Rules that must always hold
 1. Nobody plays two roles in a scene, and everyone in it is on that roof and fits their role.
 2. The kite only travels downwind, and it starts from the roof where I last had it.

@@ -308,7 +308,7 @@ const fitting_spans: List<Text> = [
   "Sana made up a quarrel earlier today, and has been unbearable ever since",
   "Sana has been happy for some hours now, and has got as far as planning February",
   "Sana has been laughing all day, and you have known that laugh long enough to be frightened",
-  // The lead still has that grudge. A rare day does belie it: see the open question in NOTES.md.
+  // The lead still has that grudge. A rare day belies it, which README.md gives as a known limit.
   "You haven't said a civil word to her since the business of Josephbhai",
 ]
 
