@@ -1,14 +1,11 @@
 // These tests run the real main on a simulated machine.
 import server/scenarios { becomes_true, run_command, start_command }
 import ./roofs { Roof }
+import ./sessions/program {
+  dusk_question, from_last_scene, question, reply, scene_count, winding_in, with_program,
+}
 import ./transcript { Answer, Aside, Line, lines_of }
 import ./prose
-
-fn with_program(scene: fn()) { scenarios.run(main, autostart: false, scene) }
-
-fn scene_count(output: Str) -> Int {
-  output.lines().count(line => line.starts_with("--- ") and line.contains(": "))
-}
 
 test "a day has nine scenes, and the same seed tells it the same way" with scenarios {
   with_program(() => {
@@ -159,65 +156,6 @@ test "every word matches if the reader changes one decision, and goes forward" (
   with_program(() => expect_transcript(seed, lines, given))
 }
 
-const dusk_question = "Type story or back, or press Enter to finish.\n"
-const dusk_slips: List<Text> = ["bakc", "help", "who", "map", "forward", "-1", "1 2"]
-
-test "dusk waits for the reader, and a day that goes on again gets a new one" with scenarios {
-  with_program(() => {
-    reader = start_command("--seed 14", has_piped_output: each(false, true))
-    reader.type_text("1\n".repeat(9))
-    expect becomes_true(1s, () => reader.stdout().ends_with("111111111.\n\n" + dusk_question))
-    reader.type_text("back\n2\n")
-    expect becomes_true(1s, () => reader.stdout().ends_with("111111112.\n\n" + dusk_question))
-    expect reader.stdout().count("--- Dusk ") == 2
-    reader.type_text("\n")
-    expect reader.wait_for_exit(1s) == 0
-  })
-}
-
-test "at dusk, an empty line, `quit` or digits finish, like the end of the input" with scenarios {
-  line = each("", "  ", "\t\r", "quit", "QUIT", "  Q ", "1", "0", " 099999999999999999999999 ")
-  with_program(() => {
-    day = run_command("--seed 14 --answers 121121221", input: "{line}\nback\n")
-    expect day.exit_code == 0 and day.stdout.ends_with(dusk_question)
-    expect day == run_command("--seed 14 --answers 121121221")
-  })
-}
-
-test "at dusk, a slip prints only the question again, and `quit` still finishes" with scenarios {
-  slip = each(dusk_slips + ["f", "story noon", "backs", "quit now", "1x", "+1", "1.0", "૧"])
-  with_program(() => {
-    day = run_command("--seed 2027 --answers 121121221", input: "{slip}\n  Q \nstory\n")
-    asked_once = run_command("--seed 2027 --answers 121121221").stdout
-    expect day.exit_code == 0 and day.stderr == "" and day.stdout == asked_once + dusk_question
-  })
-}
-
-test "slips at dusk lose no mark, and nothing that `forward` can put back" with scenarios {
-  with_program(() => {
-    input = dusk_slips.join("\n") + "\nback\n2\nbakc\nb\nf\nb\n1\n  \nstory\n"
-    day = run_command("--seed 14 --answers 111111111", input: input)
-    expect day.stdout.contains(
-      "111111111.\n\n{dusk_question.repeat(8)}{winding_in("five o'clock")}"
-    )
-    expect day.stdout.contains(
-      "111111112.\n\n{dusk_question.repeat(2)}{winding_in("five o'clock")}"
-    )
-    expect day.stdout.count("\n  1. Put it down. (tried)\n  2. Keep it. It's yours. (tried)\n") == 2
-    expect day.stdout.count("\nrun with --seed 14 --answers 111111112.\n") == 2
-    expect day.exit_code == 0 and day.stdout.ends_with("111111111.\n\n" + dusk_question)
-  })
-}
-
-test "a day that's cut short asks nothing, even if it has had a dusk before" with scenarios {
-  input = each("back\nquit\nback\n", "back\n")
-  with_program(() => {
-    told = run_command("--seed 14 --answers 121121221", input: input).stdout
-    expect told.ends_with("run with --seed 14 --answers 12112122.\n")
-    expect told.count(dusk_question) == 1
-  })
-}
-
 test "`--answers` needs a seed, and one to nine numbers of choices" with scenarios {
   arguments = each(
     "--answers 12",
@@ -234,13 +172,6 @@ test "`--answers` needs a seed, and one to nine numbers of choices" with scenari
     refused = run_command(arguments, input: "1\n")
     expect refused.exit_code == 2 and refused.stdout == "" and refused.stderr.contains("--answers")
   })
-}
-
-// The output from the heading of the latest scene that's shown.
-fn from_last_scene(output: Str) -> Text {
-  lines = output.lines()
-  at = lines.find_last_where(line => scene_count(line) == 1) else panic("no scene is shown")
-  lines[at..].join("\n")
 }
 
 test "the place that `story` prints leads to the same point" (seed: Int) with scenarios {
@@ -413,16 +344,6 @@ test "Common Knowledge doesn't deny a grudge against the sweetheart" with scenar
   })
 }
 
-// The model doesn't see how lines are broken, so these tests quote the owner's examples exactly.
-const question = "Type 1 or 2. (Or who, map, story, back, help or quit.)\n"
-
-// A reply, between the question and its next asking.
-fn reply(lines: Str, asked: Str = question) -> Text { "{asked}\n{lines}\n\n{asked}" }
-
-fn winding_in(clock: Str) -> Text {
-  "\nYou wind in the string, and it's {clock} again.\n\n--- {prose.capitalized(clock)}: "
-}
-
 test "before any decision, there's no story, no going back and no place" with scenarios {
   with_program(() => {
     told = run_command("--seed -5", input: "back\nback noon\nstory\nhelp\nquit\n").stdout
@@ -514,19 +435,6 @@ test "a day from `--answers` opens with its decisions, and no prologue" with sce
     expect told.contains("they're attacking us!\"\n     (tried)\n\n{question}")
     expect told.contains("\nrun with --seed 17 --answers 21.\n")
     expect told.ends_with("\nrun with --seed 17 --answers 211.\n")
-  })
-}
-
-test "nine answers lead to dusk, where five o'clock can be chosen again" with scenarios {
-  with_program(() => {
-    input = "story\nback dusk\nback five\n2\n1\nback\n"
-    told = run_command("--seed 2027 --answers 121121221", input: input).stdout
-    expect told.contains("than you had planned.\n\n--- Dusk ") and told.count("--- Dusk ") == 2
-    expect told.count("\nrun with --seed 2027 --answers 121121221.\n\n{dusk_question}") == 2
-    refusal = "You can go back to nine, ten, eleven, noon, one, two, three, four or five."
-    expect told.contains(reply(refusal, dusk_question) + winding_in("five o'clock"))
-    expect told.count("you wrote to Joel on the kite") == 1 and scene_count(told) == 1
-    expect told.ends_with("\nrun with --seed 2027 --answers 121121222.\n\n{dusk_question}")
   })
 }
 

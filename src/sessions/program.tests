@@ -1,0 +1,29 @@
+// Helpers for the tests in this folder and in main.tests, which run the real main on a simulated
+// machine.
+import server/scenarios
+import ../main
+import ../prose
+
+pub fn with_program(scene: fn()) { scenarios.run(main.main, autostart: false, scene) }
+
+pub const question = "Type 1 or 2. (Or who, map, story, back, help or quit.)\n"
+pub const dusk_question = "Type story or back, or press Enter to finish.\n"
+
+// A reply, between the question and its next asking.
+pub fn reply(lines: Str, asked: Str = question) -> Text { "{asked}\n{lines}\n\n{asked}" }
+
+// What `back` prints, as far as the title of the scene that it comes to.
+pub fn winding_in(clock: Str) -> Text {
+  "\nYou wind in the string, and it's {clock} again.\n\n--- {prose.capitalized(clock)}: "
+}
+
+pub fn scene_count(output: Str) -> Int {
+  output.lines().count(line => line.starts_with("--- ") and line.contains(": "))
+}
+
+// The output from the heading of the latest scene that's shown.
+pub fn from_last_scene(output: Str) -> Text {
+  lines = output.lines()
+  at = lines.find_last_where(line => scene_count(line) == 1) else panic("no scene is shown")
+  lines[at..].join("\n")
+}
