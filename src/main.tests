@@ -187,80 +187,6 @@ test "quitting is like ending the input, and nothing after it is read" with scen
   })
 }
 
-// What's printed if the reader gives these answers, asks who is there, and quits.
-fn blocks_after(seed: Int, answers: Str) -> List<Text> {
-  input = answers.words().map(answer => "{answer}\n").join("")
-  transcript.blocks(run_command("--seed {seed}", input: input + "who\nquit\n").stdout)
-}
-
-// What dusk says of a house after its lanterns and its credits.
-fn news_of(roof: Roof, blocks: [Text]) -> Text {
-  lanterns = epilogue.lanterns(roof)
-  visit = blocks.first_where(block => block.starts_with(lanterns)) else panic("it wasn't visited")
-  last_credit = visit.cut_last('*').1 else return visit.trim_prefix(lanterns).trim()
-  last_credit.cut_text(". ").1 else ""
-}
-
-fn who_in(blocks: [Text]) -> Text {
-  names_at = blocks.find_where(block => block.starts_with("On the ")) else panic("nobody is listed")
-  blocks[names_at + 1]
-}
-
-test "a suitor who has had a yes is news of his house, and `who` says so" with scenarios {
-  with_program(() => {
-    told = blocks_after(373, "1 1 1")
-    yes = "Viraj has had a yes from Kinjal, and is no use to anybody."
-    expect news_of(:rathod, told) == yes
-    expect who_in(told).ends_with(
-      "grudge: Dineshbhai has not forgiven Pareshbhai over the dent in the rickshaw. "
-        + "tie: Dineshbhai keeps a place on the parapet for Subir. tie: {yes}"
-    )
-  })
-}
-
-test "a feud is a grudge on both sides, and a friendship from dawn isn't news" with scenarios {
-  with_program(() => {
-    told = blocks_after(103, "2 1 1 1")
-    feud = "Nileshbhai is not speaking to Mukeshbhai, at some length."
-    expect who_in(told).contains("the lane is picking sides. grudge: {feud} tie: Subir")
-    expect news_of(:shah, told) == feud
-    expect news_of(:das, told)
-      == "Subir and Dineshbhai can sit together for an hour and not need to talk."
-  })
-}
-
-test "a truce, a partnership and making up are news of the other house" with scenarios {
-  with_program(() => {
-    expect news_of(:patel, blocks_after(655, "1 1 2 1"))
-      == "Bhavnaben has a truce with Stellaben, and is careful not to lean on it. "
-        + "Jigar has a partner, Yusufchacha, and is already ordering things."
-    expect news_of(:mansuri, blocks_after(134, "2 1 1 1"))
-      == "Yusufchacha has made it up with Kanukaka, and wonders what took so long."
-  })
-}
-
-test "a bargain within one house has both sides in `who`, and one at dusk" with scenarios {
-  with_program(() => {
-    told = blocks_after(5486, "1 1 1 1 2 2 2")
-    bargain = "Stellaben has made a bargain with Neha, and hopes that a year is a long time."
-    expect who_in(told).contains("tea for Josephbhai. tie: {bargain} grudge: Kanukaka")
-    expect news_of(:macwan, told).contains("Neha and Stellaben have a bargain about Jigar")
-    expect not news_of(:macwan, told).contains(bargain)
-    expect news_of(:patel, told)
-      == "Jigar has had a yes from Neha, and is no use to anybody. "
-        + "Bhavnaben can still feel the whole roof looking, and blames Rupaben."
-  })
-}
-
-test "`who` tells both sides of a friendship from dawn, oldest first" with scenarios {
-  with_program(() => {
-    expect who_in(blocks_after(3, "")).contains(
-      "told nobody. tie: Yusufchacha keeps a place on the parapet for Stellaben. "
-        + "hope: Yusufchacha was once famous"
-    )
-  })
-}
-
 test "a day that Ctrl-C breaks off has shown its seed, and has no epilogue" with scenarios {
   with_program(() => {
     reader = start_command("--seed 373")
@@ -286,58 +212,6 @@ test "a new day that's killed at any question can be replayed from what it showe
     expect shown.contains("--seed ")
     seed = (shown.cut_text("--seed ").1 else panic("it names the seed")).cut('.').0
     expect run_command("--seed {seed}", input: input).stdout.starts_with(shown)
-  })
-}
-
-test "a widow who only held the reel hasn't always been a puller" with scenarios {
-  with_program(() => {
-    told = blocks_after(531, "1 2 2").join(" ")
-    expect told.contains("For forty-four years your husband flew and you held the reel.")
-    expect told.contains("or you let the string run. It's much the same with families. Neha")
-  })
-}
-
-test "a widow who has flown the yellow kite doesn't feel her first tug later" with scenarios {
-  with_program(() => {
-    expect blocks_after(417, "1 1 2").has(
-      "You watched him for forty-four years, and it turns out that you know all his tricks. No "
-        + "other string has ever pulled like this one. It's like having your hand held."
-    )
-  })
-}
-
-test "someone shamed by a speech feels the roof looking, and hears no laughter" with scenarios {
-  with_program(() => {
-    told = blocks_after(6, "2")
-    shame = "Bhavnaben can still feel the whole roof looking, and blames Stellaben."
-    expect who_in(told).contains("grudge: {shame}") and news_of(:patel, told) == shame
-  })
-}
-
-test "a widow who has danced or flown hasn't had the reel in her lap all day" with scenarios {
-  place = each("--seed 491 --answers 22", "--seed 1584 --answers 221")
-  with_program(() => {
-    expect transcript.blocks(run_command(place, input: "quit\n").stdout).any(block => {
-      block.contains("without thinking, and you keep finding it in your lap, still full of the")
-    })
-  })
-}
-
-test "a lender whose mother is on the roof remembers his grandmother's saying" with scenarios {
-  with_program(() => {
-    told = blocks_after(5470, "1 1").join(" ")
-    expect told.contains("Your grandmother used to say that if you lend to a neighbor you lose")
-    expect told.contains("Jashiben") and not told.contains("Your mother")
-  })
-}
-
-test "Common Knowledge doesn't deny a grudge against the sweetheart" with scenarios {
-  with_program(() => {
-    told = blocks_after(3027, "1 1 2 1 2 2")
-    expect who_in(told).contains("Stellaben has not forgiven Jigar over that laugh.")
-    expect told.any(block => {
-      block.starts_with("Never mind what you think of Jigar. They cook differently in that house")
-    })
   })
 }
 

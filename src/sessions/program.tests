@@ -1,8 +1,11 @@
 // Helpers for the tests in this folder and in main.tests, which run the real main on a simulated
 // machine.
-import server/scenarios
+import server/scenarios { run_command }
+import ../epilogue
 import ../main
 import ../prose
+import ../roofs { Roof }
+import ../transcript
 
 pub fn with_program(scene: fn()) { scenarios.run(main.main, autostart: false, scene) }
 
@@ -26,4 +29,24 @@ pub fn from_last_scene(output: Str) -> Text {
   lines = output.lines()
   at = lines.find_last_where(line => scene_count(line) == 1) else panic("no scene is shown")
   lines[at..].join("\n")
+}
+
+// What's printed if the reader gives these answers, asks who is there, and quits.
+pub fn blocks_after(seed: Int, answers: Str) -> List<Text> {
+  input = answers.words().map(answer => "{answer}\n").join("")
+  transcript.blocks(run_command("--seed {seed}", input: input + "who\nquit\n").stdout)
+}
+
+// What `who` says is on people's minds.
+pub fn who_in(blocks: [Text]) -> Text {
+  names_at = blocks.find_where(block => block.starts_with("On the ")) else panic("nobody is listed")
+  blocks[names_at + 1]
+}
+
+// What dusk says of a house after its lanterns and its credits.
+pub fn news_of(roof: Roof, blocks: [Text]) -> Text {
+  lanterns = epilogue.lanterns(roof)
+  visit = blocks.first_where(block => block.starts_with(lanterns)) else panic("it wasn't visited")
+  last_credit = visit.cut_last('*').1 else return visit.trim_prefix(lanterns).trim()
+  last_credit.cut_text(". ").1 else ""
 }
