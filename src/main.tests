@@ -1,7 +1,7 @@
 // The command line, and how a reader finds a day again. The tests of what's typed during a day are
 // in sessions/.
 import server/scenarios { becomes_true, run_command, start_command }
-import ./sessions/program { from_last_scene, question, with_program }
+import ./sessions/program { from_last_scene, question, typing, with_program }
 
 test "a seed has to be a number" with scenarios {
   with_program(() => { expect run_command("--seed kite").exit_code == 2 })
@@ -9,9 +9,9 @@ test "a seed has to be a number" with scenarios {
 
 test "a day without a seed says how to replay it" with scenarios {
   with_program(() => {
-    day = run_command("", input: "2\n1\n")
+    day = run_command("", input: typing("21"))
     seed = day.stdout.cut_text("\nrun with --seed ").1 else panic("the closing lines name the seed")
-    expect run_command("--seed {seed.cut('.').0}", input: "2\n1\n") == day
+    expect run_command("--seed {seed.cut('.').0}", input: typing("21")) == day
   })
 }
 
@@ -29,7 +29,7 @@ test "a day that Ctrl-C breaks off has shown its seed, and has no epilogue" with
 
 test "a new day that's killed at any question can be replayed from what it showed" with scenarios {
   (decision_count, has_piped_output) = (each(0..9), each(false, true))
-  input = "2\n".repeat(decision_count)
+  input = typing("2".repeat(decision_count))
   with_program(() => {
     reader = start_command("", has_piped_output: has_piped_output)
     reader.type_text(input)
@@ -56,7 +56,7 @@ test "`--answers` needs a seed, and one to nine numbers of choices" with scenari
     "--answers --seed 14",
   )
   with_program(() => {
-    refused = run_command(arguments, input: "1\n")
+    refused = run_command(arguments, input: typing("1"))
     expect refused.exit_code == 2 and refused.stdout == "" and refused.stderr.contains("--answers")
   })
 }
@@ -87,7 +87,7 @@ test "a day from `--answers` opens with its decisions, and no prologue" with sce
 test "the place that `story` prints leads to the same point" (seed: Int) with scenarios {
   with_program(() => {
     rest = "story\nwho\nmap\n"
-    typed = run_command("--seed {seed}", input: "2\n1\n2\n2\n" + rest).stdout
+    typed = run_command("--seed {seed}", input: typing("2122") + rest).stdout
     place = typed.cut_text("To find your place again,\nrun with ").1 else panic("it's printed")
     resumed = run_command(place.cut('.').0, input: rest).stdout
     expect from_last_scene(resumed) == from_last_scene(typed)

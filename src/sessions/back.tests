@@ -1,7 +1,7 @@
 // `story`, `back` and the marks on tried choices. The model doesn't see how lines are broken, so
 // these tests quote the owner's examples exactly.
 import server/scenarios { run_command }
-import ./program { question, reply, winding_in, with_program }
+import ./program { question, reply, typing, winding_in, with_program }
 
 test "before any decision, there's no story, no going back and no place" with scenarios {
   with_program(() => {
@@ -24,7 +24,7 @@ test "before any decision, there's no story, no going back and no place" with sc
 
 test "a yes that's taken back is in neither `story` nor dusk" with scenarios {
   with_program(() => {
-    told = run_command("--seed 373", input: "1\n1\n1\nback\n2\nstory\nquit\n").stdout
+    told = run_command("--seed 373", input: typing("111") + "back\n2\nstory\nquit\n").stdout
     expect told.contains(question + winding_in("eleven o'clock") + "An Answer ")
     expect told.contains("\n  1. Ask him to hold your reel. (tried)\n")
       and told.count("(tried)") == 1
@@ -44,7 +44,7 @@ test "a yes that's taken back is in neither `story` nor dusk" with scenarios {
 
 test "a `back` that leads nowhere lists the hours, and undone scenes weren't met" with scenarios {
   with_program(() => {
-    input = "1\nback ten\n2\n1\n2\nback one\nback 2\n  B  To TEN \nwho\nmap\n"
+    input = "1\nback ten\n" + typing("212") + "back one\nback 2\n  B  To TEN \nwho\nmap\n"
     told = run_command("--seed 21", input: input).stdout
     expect told.contains(reply("You can go back to nine."))
     refusal = "\nYou can go back to nine, ten, eleven or noon.\n\n{question}"

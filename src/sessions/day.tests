@@ -3,16 +3,16 @@ import server/scenarios { becomes_true, run_command, start_command }
 import ../library
 import ../roofs { Roof }
 import ../story { Story }
-import ./program { scene_count, with_program }
+import ./program { scene_count, typing, with_program }
 
 test "a day has nine scenes, and the same seed tells it the same way" with scenarios {
   with_program(() => {
-    day = run_command("--seed 7", input: "1\n".repeat(9))
+    day = run_command("--seed 7", input: typing("111111111"))
     expect day.exit_code == 0 and day.stderr == ""
     expect scene_count(day.stdout) == 9
-    expect run_command("--seed 7", input: "1\n".repeat(9)) == day
-    expect run_command("--seed 8", input: "1\n".repeat(9)) != day
-    expect run_command("--seed 7", input: "2\n".repeat(9)) != day
+    expect run_command("--seed 7", input: typing("111111111")) == day
+    expect run_command("--seed 8", input: typing("111111111")) != day
+    expect run_command("--seed 7", input: typing("222222222")) != day
   })
 }
 
@@ -32,7 +32,7 @@ test "the story waits for a choice, and asks again after anything else" with sce
 
 test "looking around doesn't change the story" with scenarios {
   with_program(() => {
-    hasty = run_command("--seed 3", input: "2\n".repeat(9)).stdout
+    hasty = run_command("--seed 3", input: typing("222222222")).stdout
     curious = run_command("--seed 3", input: "who\nmap\nstory\nhelp\n2\n".repeat(9)).stdout
     expect curious.cut_text("--- Dusk ").1 == hasty.cut_text("--- Dusk ").1
     for aside in ["\nOn the ", "North is at the top", "skip to dusk"] {

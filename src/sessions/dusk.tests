@@ -1,11 +1,11 @@
 // The question that follows a whole day's epilogue.
 import server/scenarios { becomes_true, run_command, start_command }
-import ./program { dusk_question, reply, scene_count, winding_in, with_program }
+import ./program { dusk_question, reply, scene_count, typing, winding_in, with_program }
 
 test "dusk waits for the reader, and a day that goes on again gets a new one" with scenarios {
   with_program(() => {
     reader = start_command("--seed 14", has_piped_output: each(false, true))
-    reader.type_text("1\n".repeat(9))
+    reader.type_text(typing("111111111"))
     expect becomes_true(1s, () => reader.stdout().ends_with("111111111.\n\n" + dusk_question))
     reader.type_text("back\n2\n")
     expect becomes_true(1s, () => reader.stdout().ends_with("111111112.\n\n" + dusk_question))

@@ -2,7 +2,7 @@
 import server/scenarios { run_command }
 import ../prose
 import ./program {
-  dusk_question, from_last_scene, question, reply, scene_count, winding_in, with_program,
+  dusk_question, from_last_scene, question, reply, scene_count, typing, winding_in, with_program,
 }
 
 const nothing_ahead = "There's nothing to go forward to."
@@ -81,7 +81,8 @@ test "`back ten`, a new answer and `forward` keep the rest" with scenarios {
 
 test "of two decisions at one hour, `forward` uses the one taken back last" with scenarios {
   with_program(() => {
-    told = run_command("--seed 21", input: "1\n2\nback\n1\nback\nf\nstory\nquit\n").stdout
+    input = typing("12") + "back\n1\nback\nf\nstory\nquit\n"
+    told = run_command("--seed 21", input: input).stdout
     bullet = "  * At ten o'clock, as Stellaben, you gave Josephbhai's reel to Neha."
     expect told.contains(letting_out("eleven o'clock", bullet) + ": Holding the Reel ")
     expect told.ends_with("\nrun with --seed 21 --answers 11.\n")

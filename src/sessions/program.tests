@@ -9,6 +9,9 @@ import ../transcript
 
 pub fn with_program(scene: fn()) { scenarios.run(main.main, autostart: false, scene) }
 
+// The lines that give these answers. Every test writes a run of answers as `--answers` takes it.
+pub fn typing(answers: Str) -> Text { answers.char_list().map(digit => "{digit}\n").join("") }
+
 pub const question = "Type 1 or 2. (Or who, map, story, back, help or quit.)\n"
 pub const dusk_question = "Type story or back, or press Enter to finish.\n"
 
@@ -33,8 +36,7 @@ pub fn from_last_scene(output: Str) -> Text {
 
 // What's printed if the reader gives these answers, asks who is there, and quits.
 pub fn blocks_after(seed: Int, answers: Str) -> List<Text> {
-  input = answers.words().map(answer => "{answer}\n").join("")
-  transcript.blocks(run_command("--seed {seed}", input: input + "who\nquit\n").stdout)
+  transcript.blocks(run_command("--seed {seed}", input: typing(answers) + "who\nquit\n").stdout)
 }
 
 // What `who` says is on people's minds.
