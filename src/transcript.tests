@@ -9,18 +9,9 @@ import ./people { Person }
 import ./roofs { Roof }
 import ./story { Story, Turn }
 
-// What the reader types in one scene: any number of lines that decide nothing, and then a choice.
-pub data Answer { asides: List<Aside>, is_second: Bool }
-pub type Aside = who | map | story | help | nonsense
-
-// Any one line. A Bool picks the second choice.
+// Any one line that the reader types. A Bool picks the second choice.
 pub type Line = choose(Bool) | look(Aside) | back(Hour?) | forward
-
-pub fn lines_of(answers: [Answer]) -> List<Line> {
-  answers.flat_map(answer => {
-    answer.asides.map(aside => Line.look(aside)) + [Line.choose(answer.is_second)]
-  })
-}
+pub type Aside = who | map | story | help | nonsense
 
 pub fn typed(lines: [Line]) -> Text {
   var input = ""

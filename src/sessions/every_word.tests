@@ -1,7 +1,7 @@
 // Compares all that the program prints with the model in transcript.tests.
 import server/scenarios { run_command }
 import ../hours { Hour }
-import ../transcript { Answer, Aside, Line, lines_of }
+import ../transcript { Aside, Line }
 import ./program { with_program }
 
 fn expect_transcript(seed: Int, lines: [Line], given: Str = "") {
@@ -13,24 +13,28 @@ fn expect_transcript(seed: Int, lines: [Line], given: Str = "") {
   expect printed.size == expected.size
 }
 
+fn looks(asides: [Aside]) -> List<Line> { asides.map(aside => Line.look(aside)) }
+
+// Each scene gets an answer, so these days reach later hours than a list of any lines would.
 test "every word that's printed matches the story, whatever is typed" (
   seed: Int,
-  answers: List<Answer>,
+  scenes: List<(List<Aside>, Bool)>,
 ) with scenarios {
-  with_program(() => expect_transcript(seed, lines_of(answers)))
+  lines = scenes.flat_map(((asides, is_second)) => looks(asides) + [Line.choose(is_second)])
+  with_program(() => expect_transcript(seed, lines))
 }
 
 test "every word matches if the reader looks at everything, and leaves at any hour" with scenarios {
   decision_count = each(0..=9)
-  answers =
-    List.filled_by(decision_count, at => Answer { asides: Aside.all, is_second: at % 3 > 0 })
-  with_program(() => expect_transcript(decision_count, lines_of(answers)))
+  var lines = List<Line>()
+  for at in 0..decision_count { lines += looks(Aside.all) + [Line.choose(at % 3 > 0)] }
+  with_program(() => expect_transcript(decision_count, lines))
 }
 
 test "every word matches if the day starts from `--answers`, at any hour" with scenarios {
   given = "121121221"[..each(1..=9)]
-  answers = List.filled(3, Answer { asides: Aside.all, is_second: true })
-  with_program(() => expect_transcript(2027, lines_of(answers), given))
+  one_scene = looks(Aside.all) + [Line.choose(true)]
+  with_program(() => expect_transcript(2027, one_scene + one_scene + one_scene, given))
 }
 
 test "every word matches, however the reader goes back and forth" (
@@ -44,8 +48,8 @@ test "every word matches, however the reader goes back and forth" (
 
 test "every word matches if the reader goes back from any hour to any other" with scenarios {
   (given, hour) = ("121121221"[..each(0..=9)], each(Hour.all))
-  looks = Aside.all.map(aside => Line.look(aside))
-  lines = [Line.back(hour)] + looks + [Line.choose(true), Line.back(none), Line.choose(false)]
+  afterward: List<Line> = [:choose(true), :back(none), :choose(false)]
+  lines = [Line.back(hour)] + looks(Aside.all) + afterward
   with_program(() => expect_transcript(373, lines, given))
 }
 
@@ -67,7 +71,7 @@ test "every word matches, whatever slips are made at dusk" (
   hour: Hour,
   lines: List<Line>,
 ) with scenarios {
-  at_dusk = slips.map(aside => Line.look(aside)) + [Line.forward]
+  at_dusk = looks(slips) + [Line.forward]
   there_and_back = at_dusk + [Line.back(hour), Line.forward] + at_dusk
   with_program(() => expect_transcript(14, there_and_back + lines, "121121221"))
 }
