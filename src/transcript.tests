@@ -88,24 +88,18 @@ pub fn expected(seed: Int, given: Str, lines: [Line]) -> List<Text> {
     [run.bullets()]
   }
 
-  told += run.arrival()
+  told += run.arrival() + [run.question()]
   for line in lines {
-    match line {
-      :back(hour) => told += go_back(hour, edit run)
-      :look(:story) => told += run.story() + [run.question()]
-      :forward | :look(_) if run.day.current is none => told[told.size - 1] += " {run.question()}"
-      :forward => told += go_forward(edit run)
-      :choose(is_second) => {
-        turn = copy run.day.current else break
-        picked = if is_second { 1 } else { 0 }
-        run.answer(picked)
-        told.push(worded(turn.casting.scene.choices[picked].outcome, turn))
-        told += [flight(turn, run.day.current)] + run.arrival()
-      }
-      :look(aside) => {
-        turn = run.day.current else panic("it isn't dusk yet")
-        look(aside, turn, run.day, edit told)
-      }
+    reply = match copy run.day.current {
+      some(turn) => reply_in_scene(line, turn, edit run)
+      none => reply_at_dusk(line, edit run) else break
+    }
+
+    // With no reply, there's no blank line before the question comes again.
+    if reply.is_empty() {
+      told[told.size - 1] += " {run.question()}"
+    } else {
+      told += reply + [run.question()]
     }
   }
 
@@ -116,16 +110,36 @@ pub fn expected(seed: Int, given: Str, lines: [Line]) -> List<Text> {
   blocks(told.join("\n\n"))
 }
 
-// The waiting scene or dusk, and its question.
+// The blocks that are printed before the next question.
+fn reply_in_scene(line: Line, turn: Turn, edit run: Run) -> List<Text> {
+  match line {
+    :choose(is_second) => go_on(if is_second { 1 } else { 0 }, turn, edit run)
+    :look(aside) => look(aside, turn, run)
+    :back(hour) => go_back(hour, edit run)
+    :forward => go_forward(edit run)
+  }
+}
+
+// The same, or none if the line finishes.
+fn reply_at_dusk(line: Line, edit run: Run) -> List<Text>? {
+  match line {
+    :choose(_) => none
+    :look(:story) => run.story()
+    :back(hour) => go_back(hour, edit run)
+    :look(_) | :forward => []
+  }
+}
+
+// The waiting scene or dusk, as far as its question.
 fn Run.arrival(self) -> List<Text> {
-  turn = @day.current else return @evening(@shown) + [@question()]
+  turn = @day.current else return @evening(@shown)
   var menu = ""
   for at, choice in turn.casting.scene.choices {
     menu += "{at + 1}. {choice.label} "
     if @abandoned.any(path => path.starts_with("{@digits}{at + 1}")) { menu += "(tried) " }
   }
 
-  scene(turn, @shown, @credits) + [worded(menu, turn), prompt(turn)]
+  scene(turn, @shown, @credits) + [worded(menu, turn)]
 }
 
 fn Run.question(self) -> Text {
@@ -140,16 +154,21 @@ fn Run.evening(self, shown: [Turn]) -> List<Text> {
   told
 }
 
+fn go_on(picked: Size, turn: Turn, edit run: Run) -> List<Text> {
+  run.answer(picked)
+  outcome = worded(turn.casting.scene.choices[picked].outcome, turn)
+  [outcome, flight(turn, run.day.current)] + run.arrival()
+}
+
 // Going back is starting again, and typing only the answers that stand.
 fn go_back(hour: Hour?, edit run: Run) -> List<Text> {
-  question = run.question()
-  if run.digits == "" { return ["You haven't decided anything yet.", question] }
+  if run.digits == "" { return ["You haven't decided anything yet."] }
 
   kept = hour.map(named => Int(named)) else (run.digits.size - 1)
   if kept >= run.digits.size {
     others = hour_words[..run.digits.size - 1].join(", ")
     last = hour_words[run.digits.size - 1]
-    return ["You can go back to {others}{if others == "" { "" } else { " or " }}{last}.", question]
+    return ["You can go back to {others}{if others == "" { "" } else { " or " }}{last}."]
   }
 
   for at in kept..run.digits.size {
@@ -170,7 +189,7 @@ fn go_forward(edit run: Run) -> List<Text> {
     run.answer(undone.picked)
   }
 
-  if run.digits.size == start { return ["There's nothing to go forward to.", run.question()] }
+  if run.digits.size == start { return ["There's nothing to go forward to."] }
   bullets = run.credits[start..].map(credit => "* {credit.sentence}").join(" ")
   ["You let out the string, and it's {clock(run.digits.size)}.", bullets] + run.arrival()
 }
@@ -246,31 +265,22 @@ fn cast_list(turn: Turn, shown: [Turn]) -> Text {
   text
 }
 
-fn look(aside: Aside, turn: Turn, day: Story, edit told: List<Text>) {
-  roof = turn.casting.roof
+fn look(aside: Aside, turn: Turn, run: Run) -> List<Text> {
+  (roof, lane) = (turn.casting.roof, run.day.neighborhood)
   match aside {
     :who => {
-      present =
-        Person.all.filter(person => (day.neighborhood.visits.get(person) else person.home) == roof)
-      told.push("On the {roof.family} roof: {names(present)}.")
-      told.push(minds(present, day.neighborhood.facts))
+      present = Person.all.filter(person => (lane.visits.get(person) else person.home) == roof)
+      ["On the {roof.family} roof: {names(present)}.", minds(present, lane.facts)]
     }
-    :map => {
-      told.push(roofs.map_lines(roof).join(" "))
-      told.push(
-        "North is at the top. The kite came to the {roof.family} roof from the "
-          + "{turn.from.family} roof, on a wind blowing toward the {turn.wind.toward}."
-      )
-    }
-    :story => panic("`expected` tells the story, since dusk takes it too")
-    :help => told.push(asides.help().join(" "))
-    :nonsense => {
-      told[told.size - 1] += " {prompt(turn)}"
-      return
-    }
+    :map => [
+      roofs.map_lines(roof).join(" "),
+      "North is at the top. The kite came to the {roof.family} roof from the "
+        + "{turn.from.family} roof, on a wind blowing toward the {turn.wind.toward}.",
+    ]
+    :story => run.story()
+    :help => [asides.help().join(" ")]
+    :nonsense => []
   }
-
-  told.push(prompt(turn))
 }
 
 // What `who` says that these people have on their minds.
