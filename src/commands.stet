@@ -1,16 +1,10 @@
 // What the reader can type.
 import ./hours { Hour }
 
-pub type Command =
-  | choose(Size)
-  | who
-  | map
-  | story
-  | back(Destination)
-  | forward
-  | help
-  | quit
-  | unknown
+pub type Command = choose(Size) | who | map | review(Review) | forward | help | quit | unknown
+
+// The commands about earlier decisions, which both a scene and dusk take.
+pub type Review = story | back(Destination)
 
 // What follows `back`: nothing, an hour, or any other words.
 pub type Destination = latest | at(Hour) | elsewhere
@@ -44,13 +38,11 @@ pub fn parse(line: [u8], choice_count: Size) -> Command {
     return :choose(number - 1)
   }
 
-  (first, rest) = cut_word(word)
-  if first is "back" | "b" { return :back(parse_destination(rest)) }
+  if parse_review(word) is some(review) { return :review(review) }
 
   match word {
     "who" | "w" => :who
     "map" | "m" => :map
-    "story" | "s" => :story
     "forward" | "f" => :forward
     "help" | "h" | "?" => :help
     "quit" | "q" => :quit
@@ -70,6 +62,13 @@ pub fn finishes_at_dusk(line: [u8]) -> Bool {
 
   word = line.trim().lower_ascii()
   word.is_empty() or word is "quit" | "q" or word.all(byte => byte.is_digit())
+}
+
+fn parse_review(words: [u8]) -> Review? {
+  if words is "story" | "s" { return :story }
+
+  (first, rest) = cut_word(words)
+  if first is "back" | "b" { Review.back(parse_destination(rest)) } else { none }
 }
 
 fn parse_destination(words: [u8]) -> Destination {
@@ -98,8 +97,8 @@ test "a command ignores case, and can be shortened to its first letter" {
   (word, command) = each(
     ("who", Command.who),
     ("map", Command.map),
-    ("story", Command.story),
-    ("back", Command.back(:latest)),
+    ("story", Command.review(:story)),
+    ("back", Command.review(:back(:latest))),
     ("forward", Command.forward),
     ("help", Command.help),
     ("quit", Command.quit),
@@ -112,13 +111,13 @@ test "`back` takes an hour in words, with or without `to`" {
   at = each(0..9)
   name = ["nine", "ten", "eleven", "noon", "one", "two", "three", "four", "five"][at]
   typed = each("back {name}", "back to {name}", "b {name}", "  B  To \t{name.upper_ascii()} ")
-  expect parse(typed, 2) == :back(:at(Hour.all[at]))
+  expect parse(typed, 2) == :review(:back(:at(Hour.all[at])))
 }
 
 test "any other words after `back` lead nowhere" {
   words = each("2", "to", "dusk", "six", "n", "to to ten", "toten", "ten o'clock", "ten ten")
-  expect parse("back {words}", 2) == :back(:elsewhere)
-  expect parse(['b', ' ', 0xff], 2) == :back(:elsewhere)
+  expect parse("back {words}", 2) == :review(:back(:elsewhere))
+  expect parse(['b', ' ', 0xff], 2) == :review(:back(:elsewhere))
 }
 
 test "only an hour with a standing decision can be gone back to" {

@@ -1,7 +1,7 @@
 // The dialogue with the reader: it prints each scene and dusk, asks its question, and obeys.
 import io
 import ./asides
-import ./commands
+import ./commands { Review }
 import ./epilogue
 import ./hours { Hour }
 import ./narration
@@ -18,8 +18,27 @@ fn print(lines: [Text]) {
 type Move = choose(Size) | back_to(Hour) | forward
 
 spec fn was_told_to_go_back(reading: Reading, hour: Hour) -> Bool {
-  last commands.parse(_, _) returned :back(destination)
+  last commands.parse(_, _) returned :review(:back(destination))
     and destination.hour(reading.day.decisions.size) == hour
+}
+
+// Returns the hour that a `back` leads to. For `story`, or a `back` that leads nowhere, it prints
+// the reply and returns none.
+fn review(request: Review, reading: Reading) -> Hour? {
+  claim match request {
+    :story => result is none
+    :back(destination) => result == destination.hour(reading.day.decisions.size)
+  }
+
+  match request {
+    :story => print(asides.story_so_far(reading))
+    :back(destination) => {
+      if destination.hour(reading.day.decisions.size) is some(hour) { return hour }
+      print(asides.hours_behind(reading.day.decisions))
+    }
+  }
+
+  none
 }
 
 // Reads until the reader picks a choice, or goes back or forward. Returns none if they quit, or the
@@ -73,11 +92,7 @@ fn ask(turn: Turn, reading: Reading, edit input: io.Reader) -> Move? {
       :choose(picked) => return :choose(picked)
       :who => print(asides.who(turn.casting.roof, reading.day.neighborhood))
       :map => print(asides.map(turn))
-      :story => print(asides.story_so_far(reading))
-      :back(destination) => {
-        if destination.hour(reading.day.decisions.size) is some(hour) { return :back_to(hour) }
-        print(asides.hours_behind(reading.day.decisions))
-      }
+      :review(request) => if review(request, reading) is some(hour) { return :back_to(hour) }
       :forward => {
         if reading.can_go_forward() { return :forward }
         print(asides.nothing_ahead)
@@ -106,7 +121,7 @@ fn ask_at_dusk(reading: Reading, edit input: io.Reader) -> Hour? {
   }
 
   // Only `story` and `back` get a reply. A slip can't change the reading, which is only read here.
-  claim before print(_) { last commands.parse(_, _) returned :story | :back(_) }
+  claim before print(_) { last commands.parse(_, _) returned :review(_) }
 
   // It never asks again after a line that finishes, so an endless pipe of answers ends.
   claim before io.Reader.read_line(_, _) {
@@ -121,11 +136,7 @@ fn ask_at_dusk(reading: Reading, edit input: io.Reader) -> Hour? {
     if commands.finishes_at_dusk(line) { return none }
 
     match commands.parse(line, 0) {
-      :story => print(asides.story_so_far(reading))
-      :back(destination) => {
-        if destination.hour(reading.day.decisions.size) is some(hour) { return hour }
-        print(asides.hours_behind(reading.day.decisions))
-      }
+      :review(request) => if review(request, reading) is some(hour) { return hour }
       :choose(_) | :who | :map | :forward | :help | :quit | :unknown => {}
     }
   }
