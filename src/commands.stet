@@ -2,6 +2,7 @@
 import ./hours { Hour }
 
 pub type Command = choose(Size) | who | map | review(Review) | forward | help | quit | unknown
+pub type DuskCommand = review(Review) | finish | slip
 
 // The commands about earlier decisions, which both a scene and dusk take.
 pub type Review = story | back(Destination)
@@ -50,18 +51,26 @@ pub fn parse(line: [u8], choice_count: Size) -> Command {
   }
 }
 
-// Whether the reader means to finish with this line at dusk. Digits count so that an endless pipe
-// of answers ends.
-pub fn finishes_at_dusk(line: [u8]) -> Bool {
-  claim result
+// Digits finish so that an endless pipe of answers ends.
+pub fn parse_at_dusk(line: [u8]) -> DuskCommand {
+  claim (result is :finish)
     == (line.trim().lower_ascii() is "quit" | "q"
       or every byte in line.trim() { '0' <= byte <= '9' })
 
-  // No line that finishes was meant as a way to look back or go back.
-  claim if result { parse(line, 0) is :quit | :unknown }
+  // Dusk takes `story` and `back` just as a scene does, and finishes on none of a scene's other
+  // commands but `quit`.
+  claim every choice_count: Size {
+    in_scene = parse(line, choice_count)
+    match result {
+      :review(review) => in_scene == :review(review)
+      :finish => in_scene is :choose(_) | :quit | :unknown
+      :slip => in_scene is not :review(_)
+    }
+  }
 
   word = line.trim().lower_ascii()
-  word.is_empty() or word is "quit" | "q" or word.all(byte => byte.is_digit())
+  if word.is_empty() or word is "quit" | "q" or word.all(byte => byte.is_digit()) { return :finish }
+  if parse_review(word) is some(review) { :review(review) } else { :slip }
 }
 
 fn parse_review(words: [u8]) -> Review? {

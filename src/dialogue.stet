@@ -17,11 +17,6 @@ fn print(lines: [Text]) {
 // What takes the reader out of a scene.
 type Move = choose(Size) | back_to(Hour) | forward
 
-spec fn was_told_to_go_back(reading: Reading, hour: Hour) -> Bool {
-  last commands.parse(_, _) returned :review(:back(destination))
-    and destination.hour(reading.day.decisions.size) == hour
-}
-
 // Returns the hour that a `back` leads to. For `story`, or a `back` that leads nowhere, it prints
 // the reply and returns none.
 fn review(request: Review, reading: Reading) -> Hour? {
@@ -53,7 +48,9 @@ fn ask(turn: Turn, reading: Reading, edit input: io.Reader) -> Move? {
 
   // So is the hour, and a decision stands there.
   claim if succeeds and result is some(:back_to(hour)) {
-    Int(hour) < reading.day.decisions.size and was_told_to_go_back(reading, hour)
+    Int(hour) < reading.day.decisions.size
+      and last commands.parse(_, _) returned :review(:back(destination))
+      and destination.hour(reading.day.decisions.size) == hour
   }
 
   // It goes forward only when told to, and only if there's a decision to put back.
@@ -107,37 +104,39 @@ fn ask(turn: Turn, reading: Reading, edit input: io.Reader) -> Move? {
 // Reads until the reader goes back, and returns the hour. Returns none if they have finished.
 fn ask_at_dusk(reading: Reading, edit input: io.Reader) -> Hour? {
   claim if succeeds and result is some(hour) {
-    Int(hour) < reading.day.decisions.size and was_told_to_go_back(reading, hour)
+    Int(hour) < reading.day.decisions.size
+      and last commands.parse_at_dusk(_) returned :review(:back(destination))
+      and destination.hour(reading.day.decisions.size) == hour
   }
 
-  claim before commands.parse(typed, _) {
+  claim before commands.parse_at_dusk(typed) {
     last io.Reader.read_line(_, _) returned some(line) and typed == line
   }
 
   // Only the reader can finish, by such a line or by ending the input.
   claim if succeeds and result is none {
     last io.Reader.read_line(_, _) returned none
-      or (last io.Reader.read_line(_, _) returned some(line) and commands.finishes_at_dusk(line))
+      or (last io.Reader.read_line(_, _) returned some(line)
+        and commands.parse_at_dusk(line) is :finish)
   }
 
   // Only `story` and `back` get a reply. A slip can't change the reading, which is only read here.
-  claim before print(_) { last commands.parse(_, _) returned :review(_) }
+  claim before print(_) { last commands.parse_at_dusk(_) returned :review(_) }
 
   // It never asks again after a line that finishes, so an endless pipe of answers ends.
   claim before io.Reader.read_line(_, _) {
-    commands.parse.calls.size == io.Reader.read_line.calls.size
-      and every commands.parse(typed, _) returned _ { not commands.finishes_at_dusk(typed) }
+    commands.parse_at_dusk.calls.size == io.Reader.read_line.calls.size
+      and every commands.parse_at_dusk(_) returned command { command is not :finish }
   }
 
   Console.print("")
   loop {
     Console.print(narration.dusk_prompt)
     line = try input.read_line()
-    if commands.finishes_at_dusk(line) { return none }
-
-    match commands.parse(line, 0) {
+    match commands.parse_at_dusk(line) {
       :review(request) => if review(request, reading) is some(hour) { return hour }
-      :choose(_) | :who | :map | :forward | :help | :quit | :unknown => {}
+      :finish => return none
+      :slip => {}
     }
   }
 }
