@@ -1,12 +1,11 @@
 // Searches the prose for five kinds of sentence that a day could contradict. Each search looks for
 // the usual words, which is as much as a test can do for prose, and has its lists just above it.
 import ./feelings { Feeling }
+import ./helpers { stand_ins, words_of }
 import ./library
 import ./people { Person }
 import ./prose
 import ./scenes { Choice, Role, Scene }
-
-const stand_ins: List<Person> = [:stella, :sana, :kanu]
 
 const stand_in_matter = "Josephbhai"
 
@@ -18,11 +17,9 @@ fn sentences(scene: Scene) -> List<Text> {
   })
 }
 
-const punctuation = ascii_set(",:?!\"")
-
 // Whether the text has a word that begins with one of these, or words that do.
 fn mentions(text: Str, stems: [Text]) -> Bool {
-  words = text.lower_ascii().words().map(word => "{word.trim_chars(punctuation)}").join(" ")
+  words = words_of(text).join(" ")
   stems.any(stem => " {words}".contains(" {stem}"))
 }
 
@@ -38,7 +35,7 @@ fn gains(choice: Choice) -> List<(Role, Feeling)> {
 // 1. A past as a flier.
 
 fn tells_of_past_flying(sentence: Str) -> Bool {
-  words = sentence.lower_ascii().words().map(word => "{word.trim_chars(punctuation)}")
+  words = words_of(sentence)
   stems = ["kite", "string", "reel", "fly", "flew", "flown", "flier", "pull", "tug", "cut"]
   words.any(word => stems.any(stem => word.starts_with(stem))) and words.any(word => {
     word is "always" | "never" | "ever" | "every" | "years" | "life" | "first" | "time"

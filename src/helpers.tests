@@ -8,6 +8,16 @@ pub fn scene_for(roles: [List<Condition>], title: Str = "A Scene") -> Scene {
   Scene { title, roles, passage: "The wind blows.", choices: [choice, choice] }
 }
 
+// A cast for any scene's templates. Sentences that clashes.tests quotes have these names in them.
+pub const stand_ins: List<Person> = [:stella, :sana, :kanu]
+
+const punctuation = ascii_set(",:?!\"")
+
+// A sentence's words, in lower case and without the punctuation around them.
+pub fn words_of(sentence: Str) -> List<Text> {
+  sentence.lower_ascii().words().map(word => "{word.trim_chars(punctuation)}")
+}
+
 // Every way for this feeling to stand beside a second one, which is the same or a friendship, among
 // two Shahs and a Desai. Either may be the older, and date from dawn or from a decision.
 pub fn pairs_with(feeling: Feeling) -> List<List<Fact>> {

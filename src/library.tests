@@ -5,6 +5,7 @@ import random
 import sha256
 import ./casting { castings }
 import ./epilogue
+import ./helpers { stand_ins }
 import ./narration
 import ./prose
 import ./roofs { Roof }
@@ -60,7 +61,7 @@ test "scenes have different titles, and choices are remembered differently" {
 
 test "a memory is told as a single sentence" {
   for choice in all.flat_map(scene => scene.choices) {
-    expect not prose.fill(choice.memory, [:sana, :kanu, :rupa], "the jar").contains(".")
+    expect not prose.fill(choice.memory, stand_ins, "the jar").contains(".")
   }
 }
 

@@ -1,5 +1,5 @@
 import ./casting { castings }
-import ./helpers { scene_for }
+import ./helpers { scene_for, stand_ins }
 import ./library
 import ./narration
 
@@ -164,8 +164,6 @@ data Shape { feeling: Feeling, has_target: Bool, has_matter: Bool }
 fn shape_of(fact: Fact) -> Shape {
   Shape { feeling: fact.feeling, has_target: fact.toward is not none, has_matter: fact.about != "" }
 }
-
-const stand_ins: List<Person> = [:sana, :kanu, :rupa]
 
 // Every way to ground the scene in these facts, each lent to the stand-in whose role calls for it.
 fn groundings(scene: Scene, facts: [Fact]) -> List<List<Fact>> {
