@@ -1,11 +1,19 @@
+import ./casting { Casting }
 import ./feelings { Fact, Feeling }
 import ./people { Person }
 import ./scenes { Choice, Condition, Scene }
+import ./story { Turn }
 
 // A scene with these roles, whose two choices change nothing.
 pub fn scene_for(roles: [List<Condition>], title: Str = "A Scene") -> Scene {
   choice = Choice { label: "Wait.", outcome: "You wait.", memory: "waited", changes: [] }
   Scene { title, roles, passage: "The wind blows.", choices: [choice, choice] }
+}
+
+// A turn at noon on the Shah roof. Unless it's given a scene, it has one that anyone can play.
+pub fn turn_with(cast: [Person], grounds: [Fact] = [], scene: Scene? = none) -> Turn {
+  casting = Casting { scene: scene else scene_for(cast.map(_ => [])), roof: :shah, cast }
+  Turn { hour: :noon, from: :desai, wind: :to_east, casting, grounds }
 }
 
 // A cast for any scene's templates. Sentences that clashes.tests quotes have these names in them.

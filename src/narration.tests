@@ -1,10 +1,4 @@
-import ./casting { Casting }
-import ./helpers { scene_for }
-
-fn turn_with(cast: [Person], grounds: [Fact] = []) -> Turn {
-  casting = Casting { scene: scene_for(cast.map(_ => [])), roof: :shah, cast }
-  Turn { hour: :noon, from: :desai, wind: :to_east, casting, grounds }
-}
+import ./helpers { turn_with }
 
 fn joined(lines: [Text]) -> Text { lines.join(" ").words().list().join(" ") }
 

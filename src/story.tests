@@ -1,5 +1,5 @@
 import ./casting { castings }
-import ./helpers { scene_for, stand_ins }
+import ./helpers { scene_for, stand_ins, turn_with }
 import ./library
 import ./narration
 
@@ -25,10 +25,8 @@ const jar = Fact { who: :mukesh, feeling: :resents, toward: :tuli, about: "the j
 
 // The facts after a change in a quarrel about the wall, which was the reader's fourth decision.
 fn after(change: Change) -> List<Fact> {
-  casting = Casting { scene: scene_for([[], []]), roof: :shah, cast: [:mukesh, :nilesh] }
-  turn = Turn { hour: :noon, from: :desai, wind: :to_east, casting, grounds: [wall] }
   var facts: List<Fact> = [wall, jar]
-  apply(change, turn, 3, edit facts)
+  apply(change, turn_with([:mukesh, :nilesh], [wall]), 3, edit facts)
   facts
 }
 
@@ -87,15 +85,8 @@ test "any grudge and any peace end each other, whichever of the two people has t
 // Makes one choice in a scene of the real library, as if the kite had come to this cast.
 fn choose(title: Str, cast: [Person], picked: Size, edit facts: List<Fact>) {
   scene = library.all.first_where(scene => scene.title == title) else panic("no such scene")
-  casting = Casting { scene, roof: :shah, cast }
-  turn = Turn {
-    hour: :noon,
-    from: :desai,
-    wind: :to_east,
-    casting,
-    grounds: casting.grounds(facts),
-  }
-
+  var turn = turn_with(cast, scene: scene)
+  turn.grounds = turn.casting.grounds(facts)
   for change in scene.choices[picked].changes { apply(change, turn, 3, edit facts) }
 }
 
@@ -181,9 +172,7 @@ fn groundings(scene: Scene, facts: [Fact]) -> List<List<Fact>> {
 
 // Tells the scene and each of its choices, and returns the facts that they can bring about.
 fn tell_every_way(scene: Scene, grounds: [Fact]) -> List<Fact> {
-  cast = stand_ins.first_items(scene.roles.size)
-  casting = Casting { scene, roof: :shah, cast }
-  turn = Turn { hour: :noon, from: :desai, wind: :to_east, casting, grounds }
+  turn = turn_with(stand_ins.first_items(scene.roles.size), grounds, scene)
   var told = narration.scene(turn, []), brought = List<Fact>()
   for picked, choice in scene.choices {
     decision = Decision { turn, picked }
@@ -235,8 +224,7 @@ test "a decision fits a scene about another matter only if the reader isn't told
     Scene { ..quiet, choices: [Choice { ..choice, outcome: "<matter>" }, choice] },
     Scene { ..quiet, choices: [Choice { ..choice, memory: "<matter>" }, choice] },
   )
-  casting = Casting { scene, roof: :shah, cast: [:rupa] }
-  turn = Turn { hour: :ten, from: :das, wind: :to_northeast, casting, grounds: [fact] }
+  turn = turn_with([:rupa], [fact], scene)
   other = Turn { ..turn, grounds: [Fact { ..fact, about: "the wall" }] }
   decision = Decision { turn, picked: 0 }
   expect decision.fits(turn) and decision.fits(other) == (scene == quiet)
