@@ -270,11 +270,11 @@ pub fn play(take reading: Reading) {
 
   // The day can break off whenever it waits for the reader, so they have its seed by then.
   claim before ask(_, _, _) {
-    any print(told) returned _ { told.has(narration.way_back(reading.seed)) }
+    any print(told) returned _ { told.has(narration.seed_line(reading.seed)) }
   }
 
   claim before ask_at_dusk(_, _) {
-    any print(told) returned _ { told.has(narration.way_back(reading.seed)) }
+    any print(told) returned _ { told.has(narration.seed_line(reading.seed)) }
   }
 
   // Each stretch of the day ends in an epilogue, and only a whole day's is followed by a question.

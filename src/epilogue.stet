@@ -6,9 +6,10 @@ import ./prose { listed, paragraph, paragraphs }
 import ./roofs { Roof }
 import ./story { Decision, Story }
 
-// One household's part of the epilogue. Only `credits` tells the reader what they did.
-data Household { roof: Roof, credits: List<Decision>, standing: List<Fact> }
-  where standing.all(fact => fact.who.home == roof or fact.has_other_side())
+// One household's part of the epilogue. Only `credits` tells the reader what they did, and `news`
+// has the feelings to tell of.
+data Household { roof: Roof, credits: List<Decision>, news: List<Fact> }
+  where news.all(fact => fact.who.home == roof or fact.has_other_side())
 
 spec fn has_met(day: Story, roof: Roof) -> Bool {
   (any decision in day.decisions {
@@ -66,13 +67,13 @@ fn gather(day: Story) -> List<Household> {
   spec facts = day.neighborhood.facts
   claim every house in result {
     every fact in facts {
-      if fact.cause is not none and fact.who.home == house.roof { house.standing.has(fact) }
+      if fact.cause is not none and fact.who.home == house.roof { house.news.has(fact) }
     }
   }
 
-  claim every house in result { tells_every_share(house.roof, house.standing, facts) }
+  claim every house in result { tells_every_share(house.roof, house.news, facts) }
   claim every house in result {
-    every fact in house.standing { facts.has(fact) }
+    every fact in house.news { facts.has(fact) }
   }
 
   homes = homes_met(day)
@@ -80,7 +81,7 @@ fn gather(day: Story) -> List<Household> {
   homes.map(roof => Household {
     roof,
     credits: day.decisions.filter(decision => decision.turn.casting.lead().home == roof),
-    standing: standing(roof, day.neighborhood.facts),
+    news: news_at(roof, day.neighborhood.facts),
   })
 }
 
@@ -96,7 +97,7 @@ fn homes_met(day: Story) -> List<Roof> {
 
 // What the day has changed in a house, including its share of other people's feelings. If that's
 // nothing, one feeling of its own that's just as it was.
-fn standing(roof: Roof, facts: [Fact]) -> List<Fact> {
+fn news_at(roof: Roof, facts: [Fact]) -> List<Fact> {
   own = facts.filter(fact => fact.who.home == roof)
   changed = facts.filter(fact => {
     fact.cause is not none and (fact.who.home == roof or fact.sharer(facts)?.home == roof)
@@ -149,12 +150,12 @@ fn visit_all(houses: [Household]) -> List<Text> {
 
 fn visit(house: Household) -> List<Text> {
   claim result
-    == paragraph(lanterns(house.roof)) + house.credits.flat_map(credit) + news(house) + [""]
+    == paragraph(lanterns(house.roof)) + house.credits.flat_map(credit) + tell_news(house) + [""]
   claim every decision in house.credits {
     every line in credit(decision) { result.has(line) }
   }
 
-  paragraph(lanterns(house.roof)) + house.credits.flat_map(credit) + news(house) + [""]
+  paragraph(lanterns(house.roof)) + house.credits.flat_map(credit) + tell_news(house) + [""]
 }
 
 pub fn credit(decision: Decision) -> List<Text> {
@@ -164,8 +165,8 @@ pub fn credit(decision: Decision) -> List<Text> {
 }
 
 // If both people live in the house, only the holder's side is told.
-fn news(house: Household) -> List<Text> {
-  sentences = house.standing.map(fact => {
+fn tell_news(house: Household) -> List<Text> {
+  sentences = house.news.map(fact => {
     if fact.who.home == house.roof {
       narration.state_of(fact)
     } else {

@@ -20,16 +20,16 @@ test "a house shows what the day changed, or else one thing that it didn't" {
   old_grudge = Fact { who: :kanu, feeling: :resents, toward: :yusuf, about: "1987" }
   debt = Fact { who: :paresh, feeling: :in_debt, about: "the loan" }
   new_grudge = Fact { who: :hetal, feeling: :resents, toward: :tuli, about: "the jar", cause: 2 }
-  expect standing(:soni, [old_grudge, debt]) == [old_grudge]
-  expect standing(:soni, [old_grudge, debt, new_grudge]) == [new_grudge]
-  expect standing(:das, [old_grudge, debt, new_grudge]).is_empty()
+  expect news_at(:soni, [old_grudge, debt]) == [old_grudge]
+  expect news_at(:soni, [old_grudge, debt, new_grudge]) == [new_grudge]
+  expect news_at(:das, [old_grudge, debt, new_grudge]).is_empty()
 }
 
 test "a house's news matches the model, for any feeling, whoever holds it and since when" {
   roof = each(Roof.shah, Roof.desai)
   for facts in pairs_with(each(Feeling.all)) {
-    house = Household { roof, credits: [], standing: standing(roof, facts) }
-    expect news(house).join(" ") == transcript.tidings(roof, facts)
+    house = Household { roof, credits: [], news: news_at(roof, facts) }
+    expect tell_news(house).join(" ") == transcript.tidings(roof, facts)
   }
 }
 

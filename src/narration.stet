@@ -9,7 +9,7 @@ import ./story { Decision, Turn, are_caused_within }
 
 pub fn heading(words: Str) -> List<Text> { ["--- {words} ".pad_end(prose.line_width, '-'), ""] }
 
-pub fn way_back(seed: Int) -> Text { "(To come back to this day, run with --seed {seed}.)" }
+pub fn seed_line(seed: Int) -> Text { "(To come back to this day, run with --seed {seed}.)" }
 
 // How to come back to this point of the day.
 pub fn place(reading: Reading) -> List<Text> {
@@ -25,7 +25,7 @@ pub fn closing(reading: Reading) -> List<Text> {
   if reading.day.decisions.is_empty() { lines } else { lines + [""] + place(reading) }
 }
 
-pub fn title(seed: Int) -> List<Text> { heading("FOLLOW THE CUT KITE") + [way_back(seed), ""] }
+pub fn title(seed: Int) -> List<Text> { heading("FOLLOW THE CUT KITE") + [seed_line(seed), ""] }
 
 pub fn prologue(first: Turn) -> List<Text> {
   paragraphs("""
