@@ -36,22 +36,19 @@ pub fn map(turn: Turn) -> List<Text> {
   [""] + roofs.map_lines(turn.casting.roof) + [""] + paragraphs(legend)
 }
 
-// The decisions, oldest first, as dusk tells them.
-pub fn recap(decisions: [Decision]) -> List<Text> { decisions.flat_map(epilogue.credit) + [""] }
-
 const nothing_decided: List<Text> = ["", "You haven't decided anything yet.", ""]
 
 pub fn story_so_far(reading: Reading) -> List<Text> {
   // It credits each standing decision once, oldest first, and recalls no other.
   spec decisions = reading.day.decisions
   claim if not decisions.is_empty() {
-    result == [""] + decisions.flat_map(epilogue.credit) + [""] + narration.place(reading) + [""]
+    result == [""] + decisions.flat_map(narration.credit) + [""] + narration.place(reading) + [""]
   }
 
   claim before narration.recollection(decision) { reading.day.decisions.has(decision) }
 
   if reading.day.decisions.is_empty() { return nothing_decided }
-  [""] + recap(reading.day.decisions) + narration.place(reading) + [""]
+  [""] + narration.recap(reading.day.decisions) + narration.place(reading) + [""]
 }
 
 // The reply to a `back` that leads nowhere.

@@ -160,17 +160,17 @@ fn go_back(edit reading: Reading, hour: Hour) {
 
 fn go_forward(edit reading: Reading) {
   // It lists just the decisions that it put back.
-  claim every asides.recap(listed) returned _ {
+  claim every narration.recap(listed) returned _ {
     reading.day.decisions == (old reading).day.decisions + listed
   }
 
-  claim asides.recap.calls.size == 1
-  claim after asides.recap(_) returned told { print(told) called }
+  claim narration.recap.calls.size == 1
+  claim after narration.recap(_) returned told { print(told) called }
 
   standing = reading.day.decisions.size
   reading.forward()
   print(narration.letting_out(reading.day.current))
-  print(asides.recap(reading.day.decisions[standing..]))
+  print(narration.recap(reading.day.decisions[standing..]))
 }
 
 // The reader's latest move was told as leading to this scene.
@@ -305,7 +305,7 @@ pub fn play(take reading: Reading) {
   if reading.day.decisions.is_empty() and reading.day.current is some(first) {
     print(narration.prologue(first))
   } else {
-    print(asides.recap(reading.day.decisions))
+    print(narration.recap(reading.day.decisions))
   }
 
   var input = io.stdin()

@@ -166,3 +166,12 @@ fn weather(before: Wind, now: Wind) -> Text {
   if now == before { return "The wind holds, blowing toward the {now.toward}." }
   "The wind swings round, and blows toward the {now.toward}."
 }
+
+pub fn credit(decision: Decision) -> List<Text> {
+  claim result == paragraph(recollection(decision), "  * ")
+
+  paragraph(recollection(decision), "  * ")
+}
+
+// The decisions, oldest first, as dusk tells them.
+pub fn recap(decisions: [Decision]) -> List<Text> { decisions.flat_map(credit) + [""] }
