@@ -36,8 +36,6 @@ pub fn map(turn: Turn) -> List<Text> {
   [""] + roofs.map_lines(turn.casting.roof) + [""] + paragraphs(legend)
 }
 
-const nothing_decided: List<Text> = ["", "You haven't decided anything yet.", ""]
-
 pub fn story_so_far(reading: Reading) -> List<Text> {
   // It credits each standing decision once, oldest first, and recalls no other.
   spec decisions = reading.day.decisions
@@ -47,18 +45,9 @@ pub fn story_so_far(reading: Reading) -> List<Text> {
 
   claim before narration.recollection(decision) { reading.day.decisions.has(decision) }
 
-  if reading.day.decisions.is_empty() { return nothing_decided }
+  if reading.day.decisions.is_empty() { return narration.nothing_decided }
   [""] + narration.recap(reading.day.decisions) + narration.place(reading) + [""]
 }
-
-// The reply to a `back` that leads nowhere.
-pub fn hours_behind(decisions: [Decision]) -> List<Text> {
-  if decisions.is_empty() { return nothing_decided }
-  names = decisions.map(decision => "{decision.turn.hour.name}")
-  [""] + paragraphs("You can go back to {listed(names, "or")}.")
-}
-
-pub const nothing_ahead: List<Text> = ["", "There's nothing to go forward to.", ""]
 
 pub fn help() -> List<Text> {
   [

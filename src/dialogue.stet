@@ -29,7 +29,7 @@ fn review(request: Review, reading: Reading) -> Hour? {
     :story => print(asides.story_so_far(reading))
     :back(destination) => {
       if destination.hour(reading.day.decisions.size) is some(hour) { return hour }
-      print(asides.hours_behind(reading.day.decisions))
+      print(narration.hours_behind(reading.day.decisions))
     }
   }
 
@@ -92,7 +92,7 @@ fn ask(turn: Turn, reading: Reading, edit input: io.Reader) -> Move? {
       :review(request) => if review(request, reading) is some(hour) { return :back_to(hour) }
       :forward => {
         if reading.can_go_forward() { return :forward }
-        print(asides.nothing_ahead)
+        print(narration.nothing_ahead)
       }
       :help => print(asides.help())
       :quit => return none

@@ -1,6 +1,6 @@
 // Dusk: the lanterns rise, and the story gathers up the households that the reader met.
 import ./feelings { Fact, Feeling }
-import ./narration
+import ./narration { credit }
 import ./people { Person }
 import ./prose { listed, paragraph, paragraphs }
 import ./roofs { Roof }
@@ -112,7 +112,7 @@ pub fn lines(day: Story) -> List<Text> {
 
   // No line about any decision is left out.
   claim every decision in day.decisions {
-    every line in narration.credit(decision) { result.has(line) }
+    every line in credit(decision) { result.has(line) }
   }
 
   // No part of it recalls a decision that the reader didn't make, or a house that they didn't meet.
@@ -136,7 +136,7 @@ fn visit_all(houses: [Household]) -> List<Text> {
   claim result == houses.flat_map(visit)
   claim every house in houses {
     every decision in house.credits {
-      every line in narration.credit(decision) { result.has(line) }
+      every line in credit(decision) { result.has(line) }
     }
   }
 
@@ -150,18 +150,12 @@ fn visit_all(houses: [Household]) -> List<Text> {
 
 fn visit(house: Household) -> List<Text> {
   claim result
-    == paragraph(lanterns(house.roof))
-      + house.credits.flat_map(narration.credit)
-      + tell_news(house)
-      + [""]
+    == paragraph(lanterns(house.roof)) + house.credits.flat_map(credit) + tell_news(house) + [""]
   claim every decision in house.credits {
-    every line in narration.credit(decision) { result.has(line) }
+    every line in credit(decision) { result.has(line) }
   }
 
-  paragraph(lanterns(house.roof))
-    + house.credits.flat_map(narration.credit)
-    + tell_news(house)
-    + [""]
+  paragraph(lanterns(house.roof)) + house.credits.flat_map(credit) + tell_news(house) + [""]
 }
 
 // If both people live in the house, only the holder's side is told.

@@ -105,6 +105,16 @@ pub fn recollection(decision: Decision) -> Text {
   "At {turn.hour.clock}, as {turn.casting.lead().called}, you {deed}."
 }
 
+// That sentence as a bullet, for dusk, `story`, `forward` and `--answers`.
+pub fn credit(decision: Decision) -> List<Text> {
+  claim result == paragraph(recollection(decision), "  * ")
+
+  paragraph(recollection(decision), "  * ")
+}
+
+// A bullet for each decision, oldest first.
+pub fn recap(decisions: [Decision]) -> List<Text> { decisions.flat_map(credit) + [""] }
+
 // Putting a decision back credits the reader with nothing new.
 pub proof fn put_back_is_recalled_alike(made: Decision, again: Decision) {
   require again.turn.hour == made.turn.hour, again.picked == made.picked
@@ -153,8 +163,22 @@ pub fn aftermath(decision: Decision, next: Turn?) -> List<Text> {
   [""] + paragraphs(turn.tell(decision.choice().outcome)) + paragraphs(flight)
 }
 
+fn weather(before: Wind, now: Wind) -> Text {
+  if now == before { return "The wind holds, blowing toward the {now.toward}." }
+  "The wind swings round, and blows toward the {now.toward}."
+}
+
 pub fn winding_in(hour: Hour) -> List<Text> {
   ["", "You wind in the string, and it's {hour.clock} again.", ""]
+}
+
+pub const nothing_decided: List<Text> = ["", "You haven't decided anything yet.", ""]
+
+// The reply to a `back` that leads nowhere.
+pub fn hours_behind(decisions: [Decision]) -> List<Text> {
+  if decisions.is_empty() { return nothing_decided }
+  names = decisions.map(decision => "{decision.turn.hour.name}")
+  [""] + paragraphs("You can go back to {listed(names, "or")}.")
 }
 
 // `waiting` is the scene that the reader has come forward to, or none at dusk.
@@ -162,16 +186,5 @@ pub fn letting_out(waiting: Turn?) -> List<Text> {
   ["", "You let out the string, and it's {waiting?.hour.clock else "dusk"}.", ""]
 }
 
-fn weather(before: Wind, now: Wind) -> Text {
-  if now == before { return "The wind holds, blowing toward the {now.toward}." }
-  "The wind swings round, and blows toward the {now.toward}."
-}
-
-pub fn credit(decision: Decision) -> List<Text> {
-  claim result == paragraph(recollection(decision), "  * ")
-
-  paragraph(recollection(decision), "  * ")
-}
-
-// The decisions, oldest first, as dusk tells them.
-pub fn recap(decisions: [Decision]) -> List<Text> { decisions.flat_map(credit) + [""] }
+// The reply to a `forward` that leads nowhere.
+pub const nothing_ahead: List<Text> = ["", "There's nothing to go forward to.", ""]
