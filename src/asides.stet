@@ -1,11 +1,10 @@
 // What the reader can look at while they make up their mind. None of it changes the story.
-import ./epilogue
 import ./narration
 import ./neighborhood { Neighborhood }
 import ./prose { listed, paragraph, paragraphs }
 import ./reading { Reading }
 import ./roofs { Roof }
-import ./story { Decision, Turn }
+import ./turns { Turn }
 
 // Everyone on the roof, and the ties, hopes and grudges that each of them has or shares.
 pub fn who(roof: Roof, neighborhood: Neighborhood) -> List<Text> {

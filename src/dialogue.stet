@@ -6,7 +6,8 @@ import ./epilogue
 import ./hours { Hour }
 import ./narration
 import ./reading { Reading }
-import ./story { Story, Turn }
+import ./story { Story }
+import ./turns { Turn }
 
 fn print(lines: [Text]) {
   claim io.printed() == lines.flat_map(line => line.bytes + ['\n'])

@@ -4,7 +4,8 @@ import ./narration { credit }
 import ./people { Person }
 import ./prose { listed, paragraph, paragraphs }
 import ./roofs { Roof }
-import ./story { Decision, Story }
+import ./story { Story }
+import ./turns { Decision }
 
 // One household's part of the epilogue. Only `credits` tells the reader what they did, and `news`
 // has the feelings to tell of.

@@ -2,7 +2,7 @@ import ./casting { Casting }
 import ./feelings { Fact, Feeling }
 import ./people { Person }
 import ./scenes { Choice, Condition, Scene }
-import ./story { Turn }
+import ./turns { Turn }
 
 // A scene with these roles, whose two choices change nothing.
 pub fn scene_for(roles: [List<Condition>], title: Str = "A Scene") -> Scene {

@@ -5,7 +5,8 @@ import ./people { Person }
 import ./prose { capitalized, listed, paragraph, paragraphs }
 import ./reading { Reading }
 import ./roofs { Wind }
-import ./story { Decision, Turn, are_caused_within }
+import ./story { are_caused_within }
+import ./turns { Decision, Turn }
 
 pub fn heading(words: Str) -> List<Text> { ["--- {words} ".pad_end(prose.line_width, '-'), ""] }
 

@@ -1,7 +1,8 @@
 // One run of the program: the reader's way through the day that a seed gives.
 import ./hours { Hour }
 import ./library
-import ./story { Decision, Story }
+import ./story { Story }
+import ./turns { Decision }
 
 pub type Reading {
   pub readonly seed: Int,

@@ -212,20 +212,3 @@ test "every template can be filled, however the feelings behind it came about" {
   expect titles.size == library.all.size
   expect Set.of(samples.values().map(fact => fact.feeling)).size == Feeling.all.size
 }
-
-test "a decision fits a scene about another matter only if the reader isn't told of that" {
-  fact = Fact { who: :rupa, feeling: :resents, toward: :kinjal, about: "the jar" }
-  quiet = scene_for([[]])
-  choice = quiet.choices[0]
-  scene = each(
-    quiet,
-    Scene { ..quiet, passage: "<matter>" },
-    Scene { ..quiet, choices: [Choice { ..choice, label: "<matter>" }, choice] },
-    Scene { ..quiet, choices: [Choice { ..choice, outcome: "<matter>" }, choice] },
-    Scene { ..quiet, choices: [Choice { ..choice, memory: "<matter>" }, choice] },
-  )
-  turn = turn_with([:rupa], [fact], scene)
-  other = Turn { ..turn, grounds: [Fact { ..fact, about: "the wall" }] }
-  decision = Decision { turn, picked: 0 }
-  expect decision.fits(turn) and decision.fits(other) == (scene == quiet)
-}

@@ -7,7 +7,8 @@ import ./hours { Hour }
 import ./library
 import ./people { Person }
 import ./roofs { Roof }
-import ./story { Story, Turn }
+import ./story { Story }
+import ./turns { Turn }
 
 // Any one line that the reader types. A Bool picks the second choice.
 pub type Line = choose(Bool) | look(Aside) | back(Hour?) | forward
