@@ -266,7 +266,7 @@ fn play_to_dusk(edit reading: Reading, edit input: io.Reader) {
 }
 
 pub fn play(take reading: Reading) {
-  // Only a template that can't be filled could make it panic, and story.tests rules that out.
+  // Only a template that can't be filled could make it panic, and templates.tests rules that out.
   claim never panics except [prose.fill]
 
   // The day can break off whenever it waits for the reader, so they have its seed by then.
