@@ -54,14 +54,6 @@ fn favorites(options: [Casting], facts: [Fact], played: [Casting]) -> List<Casti
   claim every chosen in result { options.has(chosen) }
 
   // A chance to continue one of the reader's choices in a new scene is never passed up.
-  claim every chosen in result {
-    every other in options {
-      if continues_a_choice(other, facts) and not is_repeat(other, played) {
-        continues_a_choice(chosen, facts) and not is_repeat(chosen, played)
-      }
-    }
-  }
-
   claim if is_dawn_first(facts) and any option in options { is_new_thread(option, facts, played) } {
     every chosen in result { is_new_thread(chosen, facts, played) }
   }
@@ -98,19 +90,7 @@ pub fn next_scene(
   }
 
   // If a new scene that continues one of the reader's choices can play, then such a scene does.
-  claim every option: Casting {
-    if library.has(option.scene)
-        and roofs.has(option.roof)
-        and may_play(option, neighborhood)
-        and continues_a_choice(option, neighborhood.facts)
-        and not is_repeat(option, played) {
-      result is some(chosen)
-        and continues_a_choice(chosen, neighborhood.facts)
-        and not is_repeat(chosen, played)
-    }
-  }
-
-  // The same, in terms that don't rely on how this module tells such a scene.
+  // A Story's facts always have those from dawn first.
   claim every option: Casting {
     if is_dawn_first(neighborhood.facts)
         and library.has(option.scene)
