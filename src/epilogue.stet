@@ -133,6 +133,8 @@ fn nightfall(day: Story) -> List<Text> {
     """)
 }
 
+// This is a function of its own for the proof that `lines` leaves no decision out. The prover can
+// follow a decision's lines into the visits here, but gives up if it has all of `lines` to look at.
 fn visit_all(houses: [Household]) -> List<Text> {
   claim result == houses.flat_map(visit)
   claim every house in houses {
@@ -142,6 +144,8 @@ fn visit_all(houses: [Household]) -> List<Text> {
   }
 
   visits = houses.flat_map(visit)
+
+  // Each visit's lines are among the whole, and `visit` claims that they have its decisions.
   prove every house in houses {
     every line in visit(house) { visits.has(line) }
   }
