@@ -4,7 +4,11 @@ import server/scenarios { becomes_true, run_command, start_command }
 import ./sessions/program { from_last_scene, question, typing, with_program }
 
 test "a seed has to be a number" with scenarios {
-  with_program(() => { expect run_command("--seed kite").exit_code == 2 })
+  arguments = each("--seed kite", "--seed kite --answers 12")
+  with_program(() => {
+    refused = run_command(arguments, input: typing("1"))
+    expect refused.exit_code == 2 and refused.stdout == "" and refused.stderr.contains("--seed")
+  })
 }
 
 test "a day without a seed says how to replay it" with scenarios {

@@ -3,7 +3,7 @@ import server/scenarios { becomes_true, run_command, start_command }
 import ../library
 import ../roofs { Roof }
 import ../story { Story }
-import ./program { scene_count, typing, with_program }
+import ./program { question, scene_count, typing, with_program }
 
 test "a day has nine scenes, and the same seed tells it the same way" with scenarios {
   with_program(() => {
@@ -27,6 +27,14 @@ test "the story waits for a choice, and asks again after anything else" with sce
     expect becomes_true(1s, () => scene_count(reader.stdout()) == 2)
     reader.type_text("quit\n")
     expect reader.wait_for_exit(1s) == 0
+  })
+}
+
+test "an empty line is only a slip in a scene, and an answer needn't end neatly" with scenarios {
+  with_program(() => {
+    day = run_command("--seed 1", input: "0\n3\n\n1 2\nstory noon\nW\nm\n?\n 2 \r\n1")
+    expect day.stdout.contains(question.repeat(6) + "\nOn the Macwan roof: ")
+    expect day.exit_code == 0 and day.stdout.ends_with("\nrun with --seed 1 --answers 21.\n")
   })
 }
 
